@@ -1,0 +1,189 @@
+// Finds the crossings that three changing values make.
+import big { Integer }
+
+pub type Dog = first | second | third
+
+// One value for each dog. They are exact, and all in the same unit.
+pub data Values { first: Integer, second: Integer, third: Integer }
+
+pub fn Values.of(self, dog: Dog) -> read Integer {
+  match dog {
+    :first => @first
+    :second => @second
+    :third => @third
+  }
+}
+
+// The dogs from left to right, which is from the lowest value to the highest.
+pub data Order { last: Dog, middle: Dog, leader: Dog }
+  where last != middle and middle != leader and last != leader
+
+pub fn Order.dogs(self) -> [Dog; 3] { [@last, @middle, @leader] }
+
+// Leashes cross either in the two rear places or in the two front ones.
+pub type Lane = rear | front
+
+// The two dogs in a lane, with the one that's behind first.
+pub fn Order.pair(self, lane: Lane) -> (Dog, Dog) {
+  match lane {
+    :rear => (@last, @middle)
+    :front => (@middle, @leader)
+  }
+}
+
+pub fn Order.swapped(self, lane: Lane) -> Order {
+  match lane {
+    :rear => Order { last: @middle, middle: @last, leader: @leader }
+    :front => Order { last: @last, middle: @leader, leader: @middle }
+  }
+}
+
+// `row` is the first row in which `passer` is ahead of `passed`.
+pub data Overtaking { row: Int, passer: Dog, passed: Dog, is_passer_on_top: Bool }
+
+pub fn Overtaking.top(self) -> Dog {
+  if @is_passer_on_top { @passer } else { @passed }
+}
+
+pub data Crossing { lane: Lane, event: Overtaking }
+
+pub data Braid { start: Order, crossings: List<Crossing>, finish: Order }
+
+spec fn value(values: Values, dog: Dog) -> Int {
+  match dog {
+    :first => values.first.value()
+    :second => values.second.value()
+    :third => values.third.value()
+  }
+}
+
+spec fn is_in_order(order: Order, values: Values) -> Bool {
+  value(values, order.last) <= value(values, order.middle) <= value(values, order.leader)
+}
+
+spec fn change(before: Values, after: Values, dog: Dog) -> Int {
+  max(value(after, dog) - value(before, dog), value(before, dog) - value(after, dog))
+}
+
+// Whether the passer did get ahead between these rows, and the right dog is on top.
+spec fn happened(event: Overtaking, before: Values, after: Values) -> Bool {
+  passer_change = change(before, after, event.passer)
+  passed_change = change(before, after, event.passed)
+  value(before, event.passer) <= value(before, event.passed)
+    and value(after, event.passer) > value(after, event.passed)
+    and (if passer_change > passed_change { event.is_passer_on_top })
+    and (if passer_change < passed_change { not event.is_passer_on_top })
+}
+
+spec fn has_overtaking(crossings: [Crossing], row: Int, passer: Dog, passed: Dog) -> Bool {
+  any crossing in crossings {
+    crossing.event.row == row
+      and crossing.event.passer == passer
+      and crossing.event.passed == passed
+  }
+}
+
+fn is_ahead(values: Values, dog: Dog, other: Dog) -> Bool {
+  claim result == (value(values, dog) > value(values, other))
+
+  values.of(dog).compare(values.of(other)) > 0
+}
+
+// If both changed by the same amount, the dog that was chosen first is on top.
+fn passes_over(before: Values, after: Values, dog: Dog, other: Dog) -> Bool {
+  claim if change(before, after, dog) > change(before, after, other) { result }
+  claim if change(before, after, dog) < change(before, after, other) { not result }
+
+  own_change = after.of(dog).sub(before.of(dog)).abs()
+  other_change = after.of(other).sub(before.of(other)).abs()
+  comparison = own_change.compare(other_change)
+  comparison > 0 or (comparison == 0 and Int(dog) < Int(other))
+}
+
+// Swapping in these lanes, wherever a pair is out of order, sorts any three dogs.
+const sorting_lanes: [Lane; 3] = [:rear, :front, :rear]
+
+// Dogs that start level stand as they will when they first part, so that parting isn't a crossing.
+fn starts_ahead(rows: [Values], dog: Dog, other: Dog) -> Bool {
+  proved require rows.size > 0
+  claim if value(rows[0], dog) > value(rows[0], other) { result }
+  claim if value(rows[0], dog) < value(rows[0], other) { not result }
+
+  for values in rows {
+    if is_ahead(values, dog, other) { return true }
+    if is_ahead(values, other, dog) { return false }
+  }
+
+  false
+}
+
+fn starting_order(rows: [Values]) -> Order {
+  require rows.size > 0
+  claim is_in_order(result, rows[0])
+
+  var order = Order { last: :first, middle: :second, leader: :third }
+  for lane in sorting_lanes {
+    (behind, ahead) = order.pair(lane)
+    if starts_ahead(rows, behind, ahead) { order = order.swapped(lane) }
+  }
+
+  order
+}
+
+// The braid between two rows. Dogs that are level keep their places.
+fn weave_step(start: Order, before: Values, after: Values, row: Int) -> Braid {
+  proved require is_in_order(start, before)
+  claim is_in_order(result.finish, after)
+  claim every crossing in result.crossings {
+    crossing.event.row == row and happened(crossing.event, before, after)
+  }
+
+  claim every passer: Dog, passed: Dog {
+    if value(before, passer) < value(before, passed)
+        and value(after, passer) > value(after, passed) {
+      has_overtaking(result.crossings, row, passer, passed)
+    }
+  }
+
+  var order = start, crossings = List<Crossing>()
+  for lane in sorting_lanes {
+    (passer, passed) = order.pair(lane)
+    if is_ahead(after, passer, passed) {
+      is_passer_on_top = passes_over(before, after, passer, passed)
+      crossings.push(Crossing { lane, event: Overtaking { row, passer, passed, is_passer_on_top } })
+      order = order.swapped(lane)
+    }
+  }
+
+  Braid { start, crossings, finish: order }
+}
+
+pub fn weave(rows: [Values]) -> Braid {
+  require rows.size > 0
+
+  // Every crossing is real, and has the dog that changed more on top.
+  claim every crossing in result.crossings {
+    row = crossing.event.row
+    0 < row < rows.size and happened(crossing.event, rows[row - 1], rows[row])
+  }
+
+  // A dog that's behind in one row and ahead in the next always gets its crossing.
+  claim every row in 1..rows.size, passer: Dog, passed: Dog {
+    if value(rows[row - 1], passer) < value(rows[row - 1], passed)
+        and value(rows[row], passer) > value(rows[row], passed) {
+      has_overtaking(result.crossings, row, passer, passed)
+    }
+  }
+
+  claim is_in_order(result.start, rows[0]) and is_in_order(result.finish, rows[rows.size - 1])
+
+  start = starting_order(rows)
+  var order = start, crossings = List<Crossing>()
+  for row in 1..rows.size {
+    step = weave_step(order, rows[row - 1], rows[row], row)
+    crossings.extend(step.crossings)
+    order = step.finish
+  }
+
+  Braid { start, crossings, finish: order }
+}

@@ -1,0 +1,20 @@
+// Helpers that the other tests share.
+import big { Integer }
+import ./braid { Values }
+
+// There are few values, so that ties are common.
+pub type Small = Int where -3 <= it <= 3
+
+pub fn rows_of(triples: [(Int, Int, Int)]) -> List<Values> {
+  triples.map(((a, b, c)) => Values {
+    first: Integer.from_int(a),
+    second: Integer.from_int(b),
+    third: Integer.from_int(c),
+  })
+}
+
+pub data Walk { steps: List<(Small, Small, Small)> } where steps.size >= 2
+
+pub fn Walk.rows(self) -> List<Values> {
+  rows_of(@steps.map(((a, b, c)) => (Int(a), Int(b), Int(c))))
+}
