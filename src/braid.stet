@@ -47,6 +47,11 @@ pub fn Overtaking.top(self) -> Dog {
 
 pub data Crossing { lane: Lane, event: Overtaking }
 
+// Which way the two leashes turn around each other: 1 or -1.
+pub fn Crossing.twist(self) -> Int {
+  if @event.is_passer_on_top { 1 } else { -1 }
+}
+
 pub data Braid { start: Order, crossings: List<Crossing>, finish: Order }
 
 spec fn value(values: Values, dog: Dog) -> Int {
