@@ -1,0 +1,210 @@
+// Takes three columns and their dates from a CSV.
+import csv
+import time
+import unicode
+import ./braid { Dog, Values }
+import ./number { DecimalMark, Number, read_number }
+
+// The rows are oldest first, and count in units of 10 ^ `exponent`.
+pub data Sheet {
+  names: List<Text>,
+  dates: List<Text>,
+  rows: List<Values>,
+  exponent: Int,
+  incomplete_lines: List<Int>,  // These were left out.
+} where names.size == 3, rows.size >= 2, dates.size == rows.size
+
+pub fn Sheet.name(self, dog: Dog) -> Str { @names[Int(dog)] }
+
+pub fn Sheet.value(self, row: Int, dog: Dog) -> Number {
+  Number { digits: @rows[row].of(dog), exponent: @exponent }
+}
+
+// With no columns, the first three that hold numbers are used.
+pub data Choice { columns: List<Text> = [], date: Text? = none, is_newest_first: Bool = false }
+  where columns.size == 0 or columns.size == 3
+
+pub type Problem =
+  | bad_csv(csv.ParseError)
+  | no_such_column(name: Text, header: List<Text>)
+  | repeated_column(name: Text)
+  | too_few_columns
+  | too_few_rows
+  | not_a_number(line: Int, column: Text, cell: Text)
+
+pub fn Problem.message(self) -> Text {
+  match self {
+    :bad_csv(error) => "{error}"
+    :no_such_column(name, header) =>
+      "no column is called \"{name}\". There are: {header.join(", ")}"
+    :repeated_column(name) => "\"{name}\" was chosen twice, and a dog can't race itself"
+    :too_few_columns => "three columns of numbers are needed, under a row of names"
+    :too_few_rows => "a walk needs at least two rows with all three values"
+    :not_a_number(line, column, cell) => "line {line}: \"{cell}\" under {column} isn't a number"
+  }
+}
+
+data Record { line: Int, cells: List<Text> }
+data Grid { header: List<Text>, records: List<Record>, may_use_decimal_comma: Bool }
+
+fn read_grid(text: Str) -> Grid {
+  separator = csv.guess_separator(text)
+  repaired =
+    csv.repair(text, separator, csv.Leniency { trim_around_quotes: true, allow_lone_cr: true })
+  var reader = csv.named_reader(repaired, separator), records = List<Record>()
+  while reader.next() {
+    records.push(Record {
+      line: reader.line,
+      cells: reader.row.map(cell => copy unicode.trim(cell)),
+    })
+  }
+
+  header = reader.names.map(name => copy unicode.trim(name))
+  Grid { header, records, may_use_decimal_comma: separator == ';' }
+}
+
+fn is_missing(cell: Str) -> Bool {
+  ["", "na", "n/a", "nan", "null"].any(word => cell.equals_no_case_ascii(word))
+}
+
+fn Grid.decimal_mark(self, columns: [Int]) -> DecimalMark {
+  has_comma = @may_use_decimal_comma
+    and @records.any(record => columns.any(column => record.cells[column].has(',')))
+  if has_comma { :comma } else { :point }
+}
+
+// Most of the cells decide, so that one typing mistake is reported and doesn't disqualify a column.
+fn Grid.holds_numbers(self, column: Int) -> Bool {
+  mark = @decimal_mark([column])
+  var majority = 0
+  for record in @records {
+    cell = record.cells[column]
+    if not is_missing(cell) {
+      majority += if read_number(cell, mark) is none { -1 } else { 1 }
+    }
+  }
+
+  majority > 0
+}
+
+fn Grid.column_called(self, name: Str) -> Int {
+  @header.find_where(heading => heading == name)
+    else @header.find_where(heading => unicode.equals_no_case(heading, name))
+    else fail Problem.no_such_column(name, @header)
+}
+
+const time_headings: [Str; 11] = [
+  "date", "time", "timestamp", "year", "quarter", "month", "week", "day", "period", "step", "t",
+]
+
+// A column that's named like a time, or else the first one of text.
+fn Grid.guess_date_column(self, taken: [Int]) -> Int? {
+  free = List.filled_by(@header.size, column => column).filter(column => not taken.has(column))
+  for heading in time_headings {
+    if free.first_where(column => @header[column].equals_no_case_ascii(heading)) is some(found) {
+      return found
+    }
+  }
+
+  for column in free {
+    has_text = @records.any(record => not is_missing(record.cells[column]))
+    if has_text and not @holds_numbers(column) { return column }
+  }
+
+  none
+}
+
+// A column with no name is usually a spreadsheet's row numbers.
+fn Grid.guess_value_columns(self, date_column: Int?) -> List<Int> {
+  var columns = List<Int>()
+  for column, heading in @header {
+    is_time = column == date_column or time_headings.any(word => heading.equals_no_case_ascii(word))
+    if not is_time and not heading.is_empty() and @holds_numbers(column) { columns.push(column) }
+    if columns.size == 3 { return columns }
+  }
+
+  fail Problem.too_few_columns
+}
+
+fn Grid.named_columns(self, names: [Text]) -> List<Int> {
+  var columns = List<Int>()
+  for name in names {
+    column = @column_called(name)
+    if columns.has(column) { fail Problem.repeated_column(name) }
+    columns.push(column)
+  }
+
+  columns
+}
+
+data Entry { date: Text, numbers: List<Number> }
+
+// Returns none if a value is missing.
+fn Grid.numbers_in(self, record: Record, columns: [Int], mark: DecimalMark) -> List<Number>? {
+  var numbers = List<Number>()
+  for column in columns {
+    cell = record.cells[column]
+    if is_missing(cell) { continue }
+    numbers.push(
+      read_number(cell, mark) else fail Problem.not_a_number(record.line, @header[column], cell)
+    )
+  }
+
+  if numbers.size == columns.size { numbers } else { none }
+}
+
+// Only ISO dates, since 03/04/2025 may be in March or in April.
+fn moment_of(date: Str) -> Moment? {
+  time.parse(date)
+    else time.parse("{date}Z")
+    else time.Date.parse(date)?.start_of_day()
+    else time.Date.parse("{date}-01")?.start_of_day()
+    else time.Date.parse("{date}-01-01")?.start_of_day()
+}
+
+fn put_oldest_first(edit entries: List<Entry>, is_newest_first: Bool) {
+  if is_newest_first { entries.reverse() }
+  if entries.all(entry => moment_of(entry.date) is not none) {
+    entries.sort_by_int(entry => moment_of(entry.date)?.ms() else panic("every date was read"))
+  }
+}
+
+pub fn read_sheet(text: Str, choice: Choice) -> Sheet {
+  grid = read_grid(text) catch error { fail Problem.bad_csv(error) }
+  if grid.records.size < 2 { fail Problem.too_few_rows }
+  named = grid.named_columns(choice.columns)
+  date_column = if choice.date is some(name) {
+    grid.column_called(name)
+  } else {
+    grid.guess_date_column(named)
+  }
+
+  columns = if named.is_empty() { grid.guess_value_columns(date_column) } else { named }
+  mark = grid.decimal_mark(columns)
+
+  var entries = List<Entry>(), incomplete_lines = List<Int>(), exponent = 0
+  for index, record in grid.records {
+    numbers = grid.numbers_in(record, columns, mark) else {
+      incomplete_lines.push(record.line)
+      continue
+    }
+
+    for value in numbers { exponent = min(exponent, value.exponent) }
+    date = if date_column is some(column) { copy record.cells[column] } else { "row {index + 1}" }
+    entries.push(Entry { date, numbers })
+  }
+
+  if entries.size < 2 { fail Problem.too_few_rows }
+  put_oldest_first(edit entries, choice.is_newest_first)
+  Sheet {
+    names: columns.map(column => copy grid.header[column]),
+    dates: entries.map(entry => copy entry.date),
+    rows: entries.map(entry => Values {
+      first: entry.numbers[0].in_units(exponent),
+      second: entry.numbers[1].in_units(exponent),
+      third: entry.numbers[2].in_units(exponent),
+    }),
+    exponent,
+    incomplete_lines,
+  }
+}

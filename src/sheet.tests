@@ -1,0 +1,72 @@
+// The sheet as one line, or why it was refused.
+fn reading(text: Str, choice: Choice = Choice {}) -> Text {
+  sheet = read_sheet(text, choice) catch problem { return problem.message() }
+  rows = List.filled_by(sheet.rows.size, row => {
+    "{sheet.dates[row]}: {Dog.all.map(dog => sheet.value(row, dog).label()).join(" ")}"
+  })
+
+  "{sheet.names.join(" ")} | {rows.join(" | ")}"
+}
+
+test "the first three columns of numbers are used, apart from times and row numbers" {
+  expect reading(",Year,month,a,note,b,c,d\n0,2020,1,1,x,2.5,3e2,4\n1,2021,1,5,y,6,7,8\n")
+    == "a b c | 2020: 1 2.5 300 | 2021: 5 6 7"
+  expect reading("when,a,b,c\nMon,1,2,3\nTue,4,5,6") == "a b c | Mon: 1 2 3 | Tue: 4 5 6"
+  expect reading("a,b,c\n1,2,3\n4,5,6") == "a b c | row 1: 1 2 3 | row 2: 4 5 6"
+}
+
+test "columns are chosen by name, in any case" {
+  choice = Choice { columns: ["D", "a", "b"], date: "c" }
+  expect reading("a, b, c, d\n1, 2, 3, 4\n5, 6, 7, 8", choice) == "d a b | 3: 4 1 2 | 7: 8 5 6"
+}
+
+test "a spreadsheet's exports are understood" {
+  expect reading("\u{feff}t,a,b,c\r\n1,\"$1,200\",2,3\r\n2,4,5,6\r\n")
+    == "a b c | 1: 1,200 2 3 | 2: 4 5 6"
+  expect reading("t;a;b;c\n1;1,5;1.200;3\n2;4;5;6") == "a b c | 1: 1.5 1,200 3 | 2: 4 5 6"
+  expect reading("t\ta\tb\tc\n1\t1.5\t2\t3\n2\t4\t5\t6") == "a b c | 1: 1.5 2 3 | 2: 4 5 6"
+}
+
+test "ISO dates are put in order, and other dates stay as they are unless they're newest first" {
+  (early, late) = each(
+    ("2024", "2025"),
+    ("2024-09", "2024-10"),
+    ("2024-09-30", "2024-10-01"),
+    ("2024-09-30 09:00:00", "2024-09-30 10:00:00"),
+    ("2024-09-30T12:00:00+05:00", "2024-09-30T10:00:00Z"),
+  )
+  expect reading("date,a,b,c\n{late},4,5,6\n{early},1,2,3")
+    == "a b c | {early}: 1 2 3 | {late}: 4 5 6"
+
+  text = "date,a,b,c\n2/1/25,4,5,6\n1/1/25,1,2,3"
+  expect reading(text) == "a b c | 2/1/25: 4 5 6 | 1/1/25: 1 2 3"
+  expect reading(text, Choice { is_newest_first: true }) == "a b c | 1/1/25: 1 2 3 | 2/1/25: 4 5 6"
+}
+
+test "a row with a missing value is left out and remembered" {
+  text = "a,b,c,d\n1,2,3,\n4,,6,0\n7,NA,9,0\n1,1,1,0"
+  expect reading(text) == "a b c | row 1: 1 2 3 | row 4: 1 1 1"
+  expect read_sheet(text, Choice {}).incomplete_lines == [3, 4]
+}
+
+test "a mistake is refused, and named" {
+  expect reading("a,b,c,d\n1,2,3,4\n1,2O,3,4\n1,2,3,4") == "line 3: \"2O\" under b isn't a number"
+  expect reading("a,b,c\n1,2,3\n4,5,6", Choice { columns: ["a", "b", "x"] })
+    == "no column is called \"x\". There are: a, b, c"
+  expect read_sheet("a,b,c\n1,2,3\n4,5,6", Choice {
+    columns: ["a", "b", "A"],
+  }) fails :repeated_column(_)
+
+  expect read_sheet("a,b\n1,2\n3,4", Choice {}) fails :too_few_columns
+  expect read_sheet(
+    each("", "a,b,c", "a,b,c\n1,2,3", "a,b,c\n1,2,3\n1,,3"),
+    Choice {},
+  ) fails :too_few_rows
+  expect read_sheet("a,b,c\n1,2,3\n1,2", Choice {}) fails :bad_csv(_)
+}
+
+test "damage never makes the reader panic" (position: u8, replacement: Text) {
+  text = "date,a,b,c\n2024-01,1,\"2,000\",3\n2024-02,4.5,-5,6e1\n2024-03,,8,9\n"
+  at = Int(position) % text.size
+  _ = reading("{text[..at]}{replacement}{text[at + 1..]}")
+}
