@@ -1,4 +1,4 @@
-import ./examples { Walk, rows_of }
+import ./examples { Race, rows_of }
 
 fn story(triples: [(Int, Int, Int)]) -> List<Text> {
   weave(rows_of(triples)).crossings.map(crossing => {
@@ -31,8 +31,8 @@ test "all three can cross at one point" {
     == ["1: first over second", "1: first over third", "1: second under third"]
 }
 
-test "each pair crosses exactly when its lead changes" (walk: Walk) {
-  rows = walk.rows()
+test "each pair crosses exactly when its lead changes" (race: Race) {
+  rows = race.rows()
   braid = weave(rows)
   for dog in Dog.all {
     for other in Dog.all {
@@ -49,8 +49,8 @@ test "each pair crosses exactly when its lead changes" (walk: Walk) {
   }
 }
 
-test "the crossings lead from the starting order to the finishing one" (walk: Walk) {
-  braid = weave(walk.rows())
+test "the crossings lead from the starting order to the finishing one" (race: Race) {
+  braid = weave(race.rows())
   var order = braid.start
   for crossing in braid.crossings {
     expect order.pair(crossing.lane) == (crossing.event.passer, crossing.event.passed)

@@ -13,8 +13,8 @@ pub fn rows_of(triples: [(Int, Int, Int)]) -> List<Values> {
   })
 }
 
-pub data Walk { steps: List<(Small, Small, Small)> } where steps.size >= 2
+pub data Race { steps: List<(Small, Small, Small)> } where steps.size >= 2
 
-pub fn Walk.rows(self) -> List<Values> {
+pub fn Race.rows(self) -> List<Values> {
   rows_of(@steps.map(((a, b, c)) => (Int(a), Int(b), Int(c))))
 }

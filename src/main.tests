@@ -1,0 +1,72 @@
+// These tests run the real main on a simulated machine.
+import server/scenarios { CommandResult, read_file, run_command }
+
+const bills = """
+  Month,Gas,Power,Water
+  2025-01,90,60,30
+  2025-02,50,62,30
+  2025-03,80,61,31
+  2025-04,20,60,32
+  2025-05,21,60,10
+  """
+
+const bills_chronicle = """
+    2025-02: Power overtakes Gas, passing under
+    2025-03: Gas overtakes Power, passing over
+  * 2025-04: Power overtakes Gas, passing under
+  * 2025-04: Water overtakes Gas, passing under
+  * 2025-05: Gas overtakes Water, passing under
+  5 crossings, 3 left in the rose (*)
+
+  """
+
+fn with_tool(scene: fn()) {
+  scenarios.run(main, autostart: false, files: [("bills.csv", bills)], scene)
+}
+
+test "the chronicle lists each crossing, and stars those that last" with scenarios {
+  with_tool(() => {
+    expect run_command("bills.csv") == CommandResult { stdout: bills_chronicle }
+    expect run_command("- water gas power", input: bills)
+      == CommandResult { stdout: bills_chronicle }
+  })
+}
+
+test "changes are compared exactly, where floats would differ" with scenarios {
+  with_tool(() => {
+    expect run_command("-", input: "a,b,c\n0.1,0.4,9\n0.3,0.2,9").stdout
+      .starts_with("* row 2: a overtakes b, passing over\n")
+  })
+}
+
+test "rows that are left out are reported" with scenarios {
+  with_tool(() => {
+    expect run_command("-", input: "a,b,c\n1,2,3\n1,,3\n1,2,3") == CommandResult {
+      stdout: "0 crossings, 0 left in the rose (*)\n",
+      stderr: "leashes: left out 1 row with a missing value, starting at line 3\n",
+    }
+  })
+}
+
+test "bad input exits with 1, and a bad command line with 2" with scenarios {
+  with_tool(() => {
+    expect run_command("lost.csv")
+      == CommandResult { exit_code: 1, stderr: "leashes: \"lost.csv\": no such file or folder\n" }
+    expect run_command("bills.csv Gas Power Month") == CommandResult {
+      exit_code: 1,
+      stderr: "leashes: line 2: \"2025-01\" under Month isn't a number\n",
+    }
+
+    expect run_command("bills.csv Gas Power").exit_code == 2
+  })
+}
+
+test "--out saves, but never over the CSV" with scenarios {
+  with_tool(() => {
+    expect run_command("bills.csv -o story") == CommandResult {}
+    expect read_file("story") == bills_chronicle
+    expect run_command("bills.csv -o ./bills.csv")
+      == CommandResult { exit_code: 1, stderr: "leashes: --out would overwrite the CSV\n" }
+    expect read_file("bills.csv") == bills
+  })
+}

@@ -1,0 +1,33 @@
+// A sheet with its braid and its knot, and their story in words.
+import printf
+import ./braid { Braid, Overtaking, weave }
+import ./knot { pull_tight }
+import ./sheet { Sheet }
+import ./tangle { is_faithful }
+
+pub type Walk { pub readonly sheet: Sheet, pub readonly braid: Braid, pub readonly knot: Braid }
+  claim is_faithful(@knot.crossings, @braid.crossings)
+
+pub fn Walk.new(take sheet: Sheet) -> Walk {
+  braid = weave(sheet.rows)
+  Walk { sheet, knot: pull_tight(braid), braid }
+}
+
+pub fn Walk.describe(self, event: Overtaking) -> Text {
+  (passer, passed) = (@sheet.name(event.passer), @sheet.name(event.passed))
+  way = if event.is_passer_on_top { "over" } else { "under" }
+  "{@sheet.dates[event.row]}: {passer} overtakes {passed}, passing {way}"
+}
+
+// Lists every crossing in order, and stars those that are left in the knot.
+pub fn Walk.chronicle(self) -> Text {
+  lasting = Set.of(@knot.crossings.map(crossing => crossing.event))
+  var text = ""
+  for crossing in @braid.crossings {
+    mark = if lasting.has(crossing.event) { "*" } else { " " }
+    text.add("{mark} {printf.replace_control_chars(@describe(crossing.event))}\n")
+  }
+
+  total = @braid.crossings.size.with_noun("crossing", "crossings")
+  text + "{total}, {@knot.crossings.size.with_commas()} left in the rose (*)\n"
+}
