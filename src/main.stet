@@ -1,33 +1,45 @@
 import cli
 import io
 import system
+import ./sample { sample_csv }
 import ./sheet { Choice, Sheet, read_sheet }
 import ./walk { Walk }
 
 // Lists the crossings that three columns of a CSV make.
 data Options {
-  file: cli.FileOrDash,  // a CSV with a row of names, or - for standard input
-  columns: List<Text>,   // three of its columns (the first three of numbers, if none are named)
-  date: Text?,           // the column that holds the dates
-  newest_first: Bool,    // the file starts with its latest row (ISO dates don't need this)
-  out: cli.File?,        // save to this file, and don't print
-} where columns.size == 0 or columns.size == 3, "name three columns, or none"
+  // a CSV with a row of names, or - for standard input (a sample, if left out)
+  file: cli.FileOrDash?,
+  columns: List<Text>,  // three of its columns (the first three of numbers, if none are named)
+  date: Text?,  // the column that holds the dates
+  newest_first: Bool,  // the file starts with its latest row (ISO dates don't need this)
+  seed: Int = 0,  // chooses the sample
+  show: Product = :chronicle,  // what to make
+  out: cli.File?,  // save to this file, and don't print
+}
+  where columns.size == 0 or columns.size == 3, "name three columns, or none",
+    show != :sample or file is none, "--show sample takes no file"
 
 Options is cli.Cli {
-  file as "FILE", columns as "COLUMN", date as "--date COLUMN", out as "-o --out"
+  file as "FILE", columns as "COLUMN", date as "--date COLUMN", show as "--show", out as "-o --out"
 }
+
+type Product = chronicle | sample
 
 type Failure { message: Text }
 
 fn say(message: Str) { io.print_error("leashes: {system.unquoted_line(message)}") }
 
-fn load_sheet(options: Options) -> Sheet {
-  bytes = io.reader_or_stdin(options.file.path()).read_all() catch error {
+fn read_csv(options: Options) -> Text {
+  file = options.file else return sample_csv(options.seed)
+  bytes = io.reader_or_stdin(file.path()).read_all() catch error {
     fail Failure { message: "{error}" }
   }
 
-  text = bytes.utf8()
-    else fail Failure { message: "the file isn't UTF-8. Save it as \"CSV UTF-8\"" }
+  bytes.into_text() else fail Failure { message: "the file isn't UTF-8. Save it as \"CSV UTF-8\"" }
+}
+
+fn load_sheet(options: Options) -> Sheet {
+  text = read_csv(options)
   choice = Choice {
     columns: options.columns,
     date: options.date,
@@ -44,14 +56,18 @@ fn load_sheet(options: Options) -> Sheet {
 }
 
 fn would_overwrite_input(options: Options) -> Bool {
-  input = options.file.path() else return false
+  input = options.file?.path() else return false
   out = options.out else return false
   io.is_same_file(input, out.path()) catch error { fail Failure { message: "{error}" } }
 }
 
 fn run(options: Options) {
   if would_overwrite_input(options) { fail Failure { message: "--out would overwrite the CSV" } }
-  output = Walk(load_sheet(options)).chronicle()
+  output = match options.show {
+    :chronicle => Walk(load_sheet(options)).chronicle()
+    :sample => sample_csv(options.seed)
+  }
+
   io.save_or_print(options.out?.path(), add => add(output)) catch error {
     fail Failure { message: "{error}" }
   }

@@ -70,3 +70,12 @@ test "--out saves, but never over the CSV" with scenarios {
     expect read_file("bills.csv") == bills
   })
 }
+
+test "without a file, the seed's sample is used, and it can be shown" with scenarios {
+  with_tool(() => {
+    sample = run_command("--seed 7 --show sample").stdout
+    expect sample.starts_with("Month,Sofa,Garden,Pub\n2022-01,")
+    expect run_command("--seed 7") == run_command("- --seed 7", input: sample)
+    expect run_command("bills.csv --show sample").exit_code == 2
+  })
+}

@@ -1,0 +1,78 @@
+// Invents four years of data from a seed.
+import random { Rng }
+import ./sheet { Choice, read_sheet }
+import ./walk { Walk }
+
+table Theme | header: Str                 | typical: F64 | places: Int {
+  bills     | "Gas,Electricity,Water"     | 80.0         | 2
+  vices     | "Coffee,Cheese,Books"       | 45.0         | 2
+  evenings  | "Sofa,Garden,Pub"           | 30.0         | 1
+  grudges   | "Squirrels,Postmen,Pigeons" | 160.0        | 0
+  transport | "Petrol,Trains,Taxis"       | 120.0        | 2
+}
+
+const months = 48
+const first_year = 2022
+
+// Where each dog is heading for some months, as a share of the typical value.
+data Chapter { months: Int, targets: List<F64> }
+
+fn reign(edit rng: Rng, ruler: Int) -> Chapter {
+  var targets: List<F64> = [0.35 + 0.2 * rng.float(), 0.75 + 0.25 * rng.float()]
+  rng.shuffle(edit targets)
+  targets.insert(ruler, 1.5 + 0.35 * rng.float())
+  Chapter { months: rng.between(7, 11), targets }
+}
+
+fn scuffle(edit rng: Rng) -> Chapter {
+  centre = 0.8 + 0.55 * rng.float()
+  var targets: List<F64> = [centre - 0.34, centre, centre + 0.34]
+  rng.shuffle(edit targets)
+  Chapter { months: rng.between(1, 2), targets }
+}
+
+// Each dog has a reign, and there are scuffles between them.
+fn chapters(edit rng: Rng) -> List<Chapter> {
+  var rulers = [0, 1, 2], story = List<Chapter>()
+  rng.shuffle(edit rulers)
+  while story.sum(chapter => chapter.months) < months {
+    for ruler in rulers {
+      story.push(reign(edit rng, ruler))
+      for _ in 0..rng.between(3, 7) { story.push(scuffle(edit rng)) }
+    }
+  }
+
+  story
+}
+
+fn invent(edit rng: Rng, theme: Theme) -> Text {
+  story = chapters(edit rng)
+  targets = story.flat_map(chapter => List.filled(chapter.months, chapter.targets))
+  var text = "Month,{theme.header}\n", shares = copy targets[0]
+  for month in 0..months {
+    text.add("{first_year + month / 12}-{(month % 12 + 1).zero_pad(2)}")
+    for dog, target in targets[month] {
+      shares[dog] += 0.55 * (target - shares[dog]) + 0.16 * (rng.float() - 0.5)
+      text.add(",{(shares[dog] * theme.typical).to_fixed(theme.places)}")
+    }
+
+    text.add("\n")
+  }
+
+  text
+}
+
+// Whether the rose would be worth looking at, and some crossings would slip away from it.
+fn is_good_story(text: Str) -> Bool {
+  story = Walk(read_sheet(text, Choice {}) catch _ { panic("a sample is a valid sheet") })
+  7 <= story.knot.crossings.size <= min(14, story.braid.crossings.size - 6)
+}
+
+pub fn sample_csv(seed: Int) -> Text {
+  theme = Theme.all[seed.floor_mod(Theme.all.size)]
+  var rng = random.new(seed)
+  loop {
+    text = invent(edit rng, theme)
+    if is_good_story(text) { return text }
+  }
+}
