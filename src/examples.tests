@@ -1,6 +1,7 @@
 // Helpers that the other tests share.
 import big { Integer }
 import ./braid { Values }
+import ./sheet { Sheet }
 
 // There are few values, so that ties are common.
 pub type Small = Int where -3 <= it <= 3
@@ -17,4 +18,9 @@ pub data Race { steps: List<(Small, Small, Small)> } where steps.size >= 2
 
 pub fn Race.rows(self) -> List<Values> {
   rows_of(@steps.map(((a, b, c)) => (Int(a), Int(b), Int(c))))
+}
+
+pub fn sheet_of(take rows: List<Values>, exponent: Int = 0) -> Sheet {
+  dates = List.filled_by(rows.size, row => "day {row}")
+  Sheet { names: ["Gas", "Power", "Water"], dates, rows, exponent, incomplete_lines: [] }
 }
