@@ -1,6 +1,8 @@
 // Helpers that the other tests share.
 import big { Integer }
-import ./braid { Values }
+import ./braid { Dog, Values }
+import ./course { Course }
+import ./scale { Scale }
 import ./sheet { Sheet }
 
 // There are few values, so that ties are common.
@@ -23,4 +25,15 @@ pub fn Race.rows(self) -> List<Values> {
 pub fn sheet_of(take rows: List<Values>, exponent: Int = 0) -> Sheet {
   dates = List.filled_by(rows.size, row => "day {row}")
   Sheet { names: ["Gas", "Power", "Water"], dates, rows, exponent, incomplete_lines: [] }
+}
+
+pub fn course_of(rows: [Values]) -> Course {
+  sheet = sheet_of(copy rows)
+  Course(sheet, Scale(sheet))
+}
+
+pub fn position_at(course: Course, dog: Dog, time: F64) -> F64 {
+  step = time.floor().to_int_clamped(0, course.steps() - 1)
+  t = time - F64(step)
+  course.blossom(dog, step, t, t, t)
 }
