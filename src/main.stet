@@ -4,16 +4,18 @@ import system
 import ./sample { sample_csv }
 import ./sheet { Choice, Sheet, read_sheet }
 import ./walk { Walk }
+import ./window { draw_window }
 
-// Lists the crossings that three columns of a CSV make.
+// Turns three columns of a CSV into a cathedral window of braided dog leashes, as SVG.
 data Options {
   // a CSV with a row of names, or - for standard input (a sample, if left out)
   file: cli.FileOrDash?,
   columns: List<Text>,  // three of its columns (the first three of numbers, if none are named)
   date: Text?,  // the column that holds the dates
   newest_first: Bool,  // the file starts with its latest row (ISO dates don't need this)
+  title: Text = "The Window of Three Leashes",  // the words carved below the window
   seed: Int = 0,  // chooses the sample
-  show: Product = :chronicle,  // what to make
+  show: Product = :window,  // what to make
   out: cli.File?,  // save to this file, and don't print
 }
   where columns.size == 0 or columns.size == 3, "name three columns, or none",
@@ -23,7 +25,7 @@ Options is cli.Cli {
   file as "FILE", columns as "COLUMN", date as "--date COLUMN", show as "--show", out as "-o --out"
 }
 
-type Product = chronicle | sample
+type Product = window | chronicle | sample
 
 type Failure { message: Text }
 
@@ -64,6 +66,7 @@ fn would_overwrite_input(options: Options) -> Bool {
 fn run(options: Options) {
   if would_overwrite_input(options) { fail Failure { message: "--out would overwrite the CSV" } }
   output = match options.show {
+    :window => draw_window(Walk(load_sheet(options)), options.title, options.seed)
     :chronicle => Walk(load_sheet(options)).chronicle()
     :sample => sample_csv(options.seed)
   }

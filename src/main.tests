@@ -26,22 +26,22 @@ fn with_tool(scene: fn()) {
 
 test "the chronicle lists each crossing, and stars those that last" with scenarios {
   with_tool(() => {
-    expect run_command("bills.csv") == CommandResult { stdout: bills_chronicle }
-    expect run_command("- water gas power", input: bills)
+    expect run_command("bills.csv --show chronicle") == CommandResult { stdout: bills_chronicle }
+    expect run_command("- water gas power --show chronicle", input: bills)
       == CommandResult { stdout: bills_chronicle }
   })
 }
 
 test "changes are compared exactly, where floats would differ" with scenarios {
   with_tool(() => {
-    expect run_command("-", input: "a,b,c\n0.1,0.4,9\n0.3,0.2,9").stdout
+    expect run_command("- --show chronicle", input: "a,b,c\n0.1,0.4,9\n0.3,0.2,9").stdout
       .starts_with("* row 2: a overtakes b, passing over\n")
   })
 }
 
 test "rows that are left out are reported" with scenarios {
   with_tool(() => {
-    expect run_command("-", input: "a,b,c\n1,2,3\n1,,3\n1,2,3") == CommandResult {
+    expect run_command("- --show chronicle", input: "a,b,c\n1,2,3\n1,,3\n1,2,3") == CommandResult {
       stdout: "0 crossings, 0 left in the rose (*)\n",
       stderr: "leashes: left out 1 row with a missing value, starting at line 3\n",
     }
@@ -63,7 +63,7 @@ test "bad input exits with 1, and a bad command line with 2" with scenarios {
 
 test "--out saves, but never over the CSV" with scenarios {
   with_tool(() => {
-    expect run_command("bills.csv -o story") == CommandResult {}
+    expect run_command("bills.csv -o story --show chronicle") == CommandResult {}
     expect read_file("story") == bills_chronicle
     expect run_command("bills.csv -o ./bills.csv")
       == CommandResult { exit_code: 1, stderr: "leashes: --out would overwrite the CSV\n" }

@@ -18,17 +18,17 @@ const first_year = 2022
 data Chapter { months: Int, targets: List<F64> }
 
 fn reign(edit rng: Rng, ruler: Int) -> Chapter {
-  var targets: List<F64> = [0.35 + 0.2 * rng.float(), 0.75 + 0.25 * rng.float()]
+  var targets: List<F64> = [0.25 + 0.2 * rng.float(), 0.7 + 0.3 * rng.float()]
   rng.shuffle(edit targets)
-  targets.insert(ruler, 1.5 + 0.35 * rng.float())
-  Chapter { months: rng.between(7, 11), targets }
+  targets.insert(ruler, 1.7 + 0.3 * rng.float())
+  Chapter { months: rng.between(6, 8), targets }
 }
 
 fn scuffle(edit rng: Rng) -> Chapter {
-  centre = 0.8 + 0.55 * rng.float()
-  var targets: List<F64> = [centre - 0.34, centre, centre + 0.34]
+  centre = 0.7 + 0.75 * rng.float()
+  var targets: List<F64> = [centre - 0.48, centre, centre + 0.48]
   rng.shuffle(edit targets)
-  Chapter { months: rng.between(1, 2), targets }
+  Chapter { months: 2, targets }
 }
 
 // Each dog has a reign, and there are scuffles between them.
@@ -38,7 +38,7 @@ fn chapters(edit rng: Rng) -> List<Chapter> {
   while story.sum(chapter => chapter.months) < months {
     for ruler in rulers {
       story.push(reign(edit rng, ruler))
-      for _ in 0..rng.between(3, 7) { story.push(scuffle(edit rng)) }
+      for _ in 0..rng.between(4, 6) { story.push(scuffle(edit rng)) }
     }
   }
 
@@ -48,11 +48,13 @@ fn chapters(edit rng: Rng) -> List<Chapter> {
 fn invent(edit rng: Rng, theme: Theme) -> Text {
   story = chapters(edit rng)
   targets = story.flat_map(chapter => List.filled(chapter.months, chapter.targets))
-  var text = "Month,{theme.header}\n", shares = copy targets[0]
+  var text = "Month,{theme.header}\n", aims = copy targets[0], shares = copy targets[0]
   for month in 0..months {
     text.add("{first_year + month / 12}-{(month % 12 + 1).zero_pad(2)}")
     for dog, target in targets[month] {
-      shares[dog] += 0.55 * (target - shares[dog]) + 0.16 * (rng.float() - 0.5)
+      // Easing twice makes a dog set off gently as well as arrive gently.
+      aims[dog] += 0.6 * (target - aims[dog]) + 0.16 * (rng.float() - 0.5)
+      shares[dog] += 0.6 * (aims[dog] - shares[dog])
       text.add(",{(shares[dog] * theme.typical).to_fixed(theme.places)}")
     }
 

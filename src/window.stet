@@ -1,0 +1,96 @@
+// Puts the whole picture together, in its wall.
+import markup
+import random { Rng }
+import ./lancet { Lancet, bar_height }
+import ./paint {
+  Lettering, centre, glass_left, glass_right, gold, jewel_gradients, lead, point, width,
+}
+import ./walk { Walk }
+
+const materials: Html = embed "art/materials.svg"
+
+const springing = 870.0  // The arch begins here.
+const lancet_top = 1800.0
+
+const night_blues: [Str; 8] = [
+  "#141a52", "#1b1f66", "#101543", "#221a5e", "#16265f", "#2a1856", "#0f1c4d", "#1d2a78",
+]
+
+// The dark diamonds behind everything, in a tile that's large enough not to look repeated.
+fn quarries(edit rng: Rng) -> Html {
+  (columns, rows) = (10, 12)
+  tints = List.filled_by(columns * rows, _ => night_blues[rng.below(night_blues.size)])
+  var diamonds: Html = ""
+  for row in 0..=rows {
+    for column in 0..=columns {
+      tint = tints[row % rows * columns + column % columns]
+      x = F64(43 * column) - if row % 2 == 0 { 0.0 } else { 21.5 }
+      diamonds.add("<path d='M{x} {34 * row - 34}l21.5 34l-21.5 34l-21.5 -34z' fill='{tint}'/>")
+    }
+  }
+
+  """
+    <pattern id="quarries" x="{glass_left}" width="{43 * columns}" height="{34 * rows}" patternUnits="userSpaceOnUse">
+    <g stroke="{lead}" stroke-width="2.5">{diamonds}</g></pattern>
+    """
+}
+
+// The edge of the glass, or a line this far outside it.
+fn arch(sill: F64, outside: F64) -> Text {
+  (left, right) = (glass_left - outside, glass_right + outside)
+  radius = glass_right - glass_left + outside
+  apex = springing - (radius * radius - (centre - glass_left).powi(2)).sqrt()
+  curve = "A{radius} {radius} 0 0 1"
+  "M{point(left, sill + outside)}V{springing}{curve} {point(centre, apex)}{curve} {point(right, springing)}V{sill + outside}Z"
+}
+
+fn frame(sill: F64) -> Html {
+  (border, stone) = (arch(sill, 11.0), arch(sill, 36.0))
+  """
+    <g fill="none">
+    <path d="{stone}" stroke="#08070a" stroke-width="36"/>
+    <path d="{stone}" stroke="#3d3743" stroke-width="26"/>
+    <path d="{stone}" stroke="#5a5260" stroke-width="7"/>
+    <path d="{border}" stroke="{lead}" stroke-width="28"/>
+    <path d="{border}" stroke="#c4122f" stroke-width="16" stroke-dasharray="44 84"/>
+    <path d="{border}" stroke="#1e5fdc" stroke-width="16" stroke-dasharray="44 84" stroke-dashoffset="64"/>
+    <path d="{border}" stroke="{gold}" stroke-width="13" stroke-dasharray="0 64" stroke-dashoffset="10" stroke-linecap="round"/>
+    </g>
+    """
+}
+
+fn inscription(walk: Walk, title: Str, top: F64) -> Html {
+  dates = walk.sheet.dates
+  span = "{walk.sheet.names.join(" · ")}, from {dates[0]} to {dates[dates.size - 1]}"
+  small = Lettering { size: 20.0, room: 1100.0, colour: "#a99e8a" }
+  Html.join([
+    Lettering { size: 52.0, room: 1080.0, colour: gold }.write(title, centre, top),
+    Lettering { size: 26.0, room: 1080.0, colour: "#d9ccb0" }.write(span, centre, top + 58.0),
+    small.write(
+      "Time climbs. Where leashes cross, the one that changed more is on top.",
+      centre,
+      top + 104.0,
+    ),
+  ])
+}
+
+pub fn draw_window(walk: Walk, title: Str, seed: Int) -> Text {
+  var rng = random.new(seed)
+  lancet = Lancet(walk, lancet_top)
+  sill = lancet.bottom + bar_height
+  height = sill + 300.0
+  picture: Html = """
+    <svg xmlns="http://www.w3.org/2000/svg" viewBox="0 0 {width} {height}" width="{width}" height="{height}" font-family="Palatino, 'Palatino Linotype', Georgia, 'Liberation Serif', serif">
+    <title>{title}</title>
+    <defs>{materials}{jewel_gradients()}{quarries(edit rng)}</defs>
+    <rect width="{width}" height="{height}" fill="url(#ashlar)"/>
+    <path d="{arch(sill, 0.0)}" fill="url(#quarries)"/>
+    {lancet.draw(walk)}
+    {frame(sill)}
+    {lancet.dates(walk)}
+    {inscription(walk, title, sill + 120.0)}
+    </svg>
+
+    """
+  picture.xml()
+}
