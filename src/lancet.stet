@@ -4,7 +4,7 @@ import ./braid { Dog }
 import ./course { Course, pairs }
 import ./layers { stack_leashes }
 import ./paint {
-  Lettering, glass_left, glass_right, gold, ink, lead, own_jewel, point, short, strap,
+  Lettering, glass_left, glass_right, gold, ink, lead, leash, own_jewel, point, short, strap,
   trailing_jewel,
 }
 import ./panes { Pane, cut_panes }
@@ -14,7 +14,7 @@ import ./walk { Walk }
 const scale_left = 225.0
 const scale_width = 750.0
 pub const bar_height = 44.0
-pub const full_thickness = 19.0
+const full_thickness = 19.0
 
 // The leashes run straight for this far before the first row and after the last.
 const run_out = 26.0
@@ -51,7 +51,7 @@ pub fn Lancet.new(walk: Walk, top: F64) -> Lancet {
 fn x_of(position: F64) -> F64 { scale_left + position * scale_width }
 fn Lancet.row_height(self) -> F64 { (@bottom - @top - 2.0 * run_out) / F64(@course.steps()) }
 fn Lancet.y_of(self, time: F64) -> F64 { @bottom - run_out - time * @row_height() }
-pub fn Lancet.leash_x(self, dog: Dog, row: Int) -> F64 { x_of(@course.position(dog, row)) }
+fn Lancet.leash_x(self, dog: Dog, row: Int) -> F64 { x_of(@course.position(dog, row)) }
 
 fn Lancet.control_point(self, dog: Dog, step: Int, u: F64, v: F64, w: F64) -> Text {
   point(x_of(@course.blossom(dog, step, u, v, w)), @y_of(F64(step) + (u + v + w) / 3.0))
@@ -140,6 +140,21 @@ fn Lancet.leashes(self, walk: Walk) -> Html {
   "<g id='braid'>{pieces}</g>{@shared_stretches(walk)}"
 }
 
+pub type End = foot | summit
+
+// Carries a leash on from behind a scale bar to a point beyond it. Leashes that keep their order
+// and stop at the same height can't cross on the way.
+pub fn Lancet.tether(self, dog: Dog, end: End, to_x: F64, to_y: F64) -> Html {
+  (x, y) = match end {
+    :foot => (@leash_x(dog, 0), @bottom + bar_height)
+    :summit => (@leash_x(dog, @course.steps()), @top - bar_height)
+  }
+
+  bend = y + 0.6 * (to_y - y)
+  path = "M{point(x, y)}C{point(x, bend)} {point(to_x, y + to_y - bend)} {point(to_x, to_y)}"
+  leash(dog, 15.0, path)
+}
+
 fn Lancet.scale_lines(self) -> Html {
   path = @scale.ticks().map(tick => "M{point(x_of(tick.position), @top)}V{short(@bottom)}").join("")
   "<path d='{path}' stroke='#fff3cf' stroke-opacity='0.5' stroke-width='1.5' stroke-dasharray='2 7'/>"
@@ -181,6 +196,17 @@ pub fn Lancet.dates(self, walk: Walk) -> Html {
   }
 
   carving
+}
+
+// A diamond on the right marks each crossing that's left in the rose.
+pub fn Lancet.lasting_marks(self, walk: Walk) -> Html {
+  diamonds = walk.knot.crossings.map(crossing => {
+    event = crossing.event
+    y = @y_of(@course.meeting_time(event.passer, event.passed, event.row - 1))
+    "M{point(glass_right + 62.0 + 22.0 * F64(Int(event.passer) + Int(event.passed) - 1), y)}l10 -10l10 10l-10 10z"
+  })
+
+  "<path d='{diamonds.join("")}' fill='{gold}'/>"
 }
 
 pub fn Lancet.draw(self, walk: Walk) -> Html {

@@ -41,9 +41,16 @@ const lightings: [(F64, F64); 3] = [(0.5, 0.5), (0.38, 0.3), (0.62, 0.68)]
 
 pub fn Jewel.fill(self, variety: Int = 0) -> Text { "url(#{@name}{variety % lightings.size})" }
 
+// Pale enough to write on.
+pub fn Jewel.tint(self) -> Text { "url(#{@name}-tint)" }
+
 pub fn jewel_gradients() -> Html {
   var gradients: Html = ""
   for jewel in Jewel.all {
+    gradients.add("""
+      <radialGradient id="{jewel.name}-tint" r="0.75"><stop offset="0.2" stop-color="#fffaea"/>
+      <stop offset="0.65" stop-color="{jewel.light}"/><stop offset="1" stop-color="{jewel.body}"/></radialGradient>
+      """)
     for variety, (x, y) in lightings {
       gradients.add("""
         <radialGradient id="{jewel.name}{variety}" cx="{x}" cy="{y}" r="0.72">

@@ -1,5 +1,6 @@
 // Invents four years of data from a seed.
 import random { Rng }
+import ./braid { Lane }
 import ./sheet { Choice, read_sheet }
 import ./walk { Walk }
 
@@ -25,8 +26,8 @@ fn reign(edit rng: Rng, ruler: Int) -> Chapter {
 }
 
 fn scuffle(edit rng: Rng) -> Chapter {
-  centre = 0.7 + 0.75 * rng.float()
-  var targets: List<F64> = [centre - 0.48, centre, centre + 0.48]
+  centre = 0.8 + 0.6 * rng.float()
+  var targets: List<F64> = [centre - 0.62, centre, centre + 0.62]
   rng.shuffle(edit targets)
   Chapter { months: 2, targets }
 }
@@ -64,10 +65,13 @@ fn invent(edit rng: Rng, theme: Theme) -> Text {
   text
 }
 
-// Whether the rose would be worth looking at, and some crossings would slip away from it.
+// Whether the rose would be a plait that's easy to read, with some crossings slipping away.
 fn is_good_story(text: Str) -> Bool {
   story = Walk(read_sheet(text, Choice {}) catch _ { panic("a sample is a valid sheet") })
-  7 <= story.knot.crossings.size <= min(14, story.braid.crossings.size - 6)
+  knot = story.knot.crossings
+  knot.size <= min(14, story.braid.crossings.size - 6)
+    and Lane.all.all(lane => knot.count(crossing => crossing.lane == lane) >= 3)
+    and knot.map(crossing => crossing.event.row).is_sorted()
 }
 
 pub fn sample_csv(seed: Int) -> Text {

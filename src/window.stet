@@ -1,16 +1,18 @@
 // Puts the whole picture together, in its wall.
 import markup
 import random { Rng }
+import ./dogs { draw_dogs }
 import ./lancet { Lancet, bar_height }
 import ./paint {
   Lettering, centre, glass_left, glass_right, gold, jewel_gradients, lead, point, width,
 }
+import ./rose { draw_rose }
 import ./walk { Walk }
 
 const materials: Html = embed "art/materials.svg"
 
 const springing = 870.0  // The arch begins here.
-const lancet_top = 1800.0
+const lancet_top = 1830.0
 
 const night_blues: [Str; 8] = [
   "#141a52", "#1b1f66", "#101543", "#221a5e", "#16265f", "#2a1856", "#0f1c4d", "#1d2a78",
@@ -71,6 +73,11 @@ fn inscription(walk: Walk, title: Str, top: F64) -> Html {
       centre,
       top + 104.0,
     ),
+    small.write(
+      "◆ marks a crossing that holds fast when the braid is pulled tight in the rose.",
+      centre,
+      top + 134.0,
+    ),
   ])
 }
 
@@ -78,16 +85,18 @@ pub fn draw_window(walk: Walk, title: Str, seed: Int) -> Text {
   var rng = random.new(seed)
   lancet = Lancet(walk, lancet_top)
   sill = lancet.bottom + bar_height
-  height = sill + 300.0
+  height = sill + 310.0
   picture: Html = """
     <svg xmlns="http://www.w3.org/2000/svg" viewBox="0 0 {width} {height}" width="{width}" height="{height}" font-family="Palatino, 'Palatino Linotype', Georgia, 'Liberation Serif', serif">
     <title>{title}</title>
     <defs>{materials}{jewel_gradients()}{quarries(edit rng)}</defs>
     <rect width="{width}" height="{height}" fill="url(#ashlar)"/>
     <path d="{arch(sill, 0.0)}" fill="url(#quarries)"/>
+    {draw_dogs(walk, lancet, edit rng)}
     {lancet.draw(walk)}
     {frame(sill)}
-    {lancet.dates(walk)}
+    {draw_rose(walk)}
+    {lancet.dates(walk)}{lancet.lasting_marks(walk)}
     {inscription(walk, title, sill + 120.0)}
     </svg>
 

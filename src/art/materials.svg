@@ -1,6 +1,9 @@
 <linearGradient id="scroll" x2="0" y2="1">
   <stop stop-color="#d8b469"/><stop offset="0.45" stop-color="#fdf2cf"/><stop offset="1" stop-color="#d3aa5b"/>
 </linearGradient>
+<radialGradient id="halo">
+  <stop stop-color="#fffbe2"/><stop offset="0.62" stop-color="#fbdf86"/><stop offset="1" stop-color="#e09c22"/>
+</radialGradient>
 <g id="paw">
   <path d="M0 -1C5 -1 6 3 9 6C12 11 7 14 3 12Q0 11 -3 12C-7 14 -12 11 -9 6C-6 3 -5 -1 0 -1Z"/>
   <ellipse cx="-4.2" cy="-8" rx="3.2" ry="4.8"/><ellipse cx="4.2" cy="-8" rx="3.2" ry="4.8"/>
