@@ -8,7 +8,9 @@ import ./paint {
 }
 import ./rose { draw_rose }
 import ./walk { Walk }
+import ./walker { draw_walker, panel_height }
 
+const tracery: Html = embed "art/tracery.svg"
 const materials: Html = embed "art/materials.svg"
 
 const springing = 870.0  // The arch begins here.
@@ -84,7 +86,7 @@ fn inscription(walk: Walk, title: Str, top: F64) -> Html {
 pub fn draw_window(walk: Walk, title: Str, seed: Int) -> Text {
   var rng = random.new(seed)
   lancet = Lancet(walk, lancet_top)
-  sill = lancet.bottom + bar_height
+  sill = lancet.bottom + bar_height + panel_height
   height = sill + 310.0
   picture: Html = """
     <svg xmlns="http://www.w3.org/2000/svg" viewBox="0 0 {width} {height}" width="{width}" height="{height}" font-family="Palatino, 'Palatino Linotype', Georgia, 'Liberation Serif', serif">
@@ -92,7 +94,9 @@ pub fn draw_window(walk: Walk, title: Str, seed: Int) -> Text {
     <defs>{materials}{jewel_gradients()}{quarries(edit rng)}</defs>
     <rect width="{width}" height="{height}" fill="url(#ashlar)"/>
     <path d="{arch(sill, 0.0)}" fill="url(#quarries)"/>
+    {tracery}
     {draw_dogs(walk, lancet, edit rng)}
+    {draw_walker(walk, lancet, edit rng)}
     {lancet.draw(walk)}
     {frame(sill)}
     {draw_rose(walk)}
