@@ -198,15 +198,20 @@ pub fn Lancet.dates(self, walk: Walk) -> Html {
   carving
 }
 
-// A diamond on the right marks each crossing that's left in the rose.
+// A diamond on the right marks each crossing that's left in the rose, with its date if that fits.
 pub fn Lancet.lasting_marks(self, walk: Walk) -> Html {
-  diamonds = walk.knot.crossings.map(crossing => {
-    event = crossing.event
+  lettering = Lettering { size: 19.0, room: 98.0, colour: gold, anchor: :start }
+  var diamonds = "", dates: Html = "", dated_y = F64.infinity(), dated_row = 0
+  for event in walk.knot.crossings.map(crossing => crossing.event).sorted_by(event => event.row) {
     y = @y_of(@course.meeting_time(event.passer, event.passed, event.row - 1))
-    "M{point(glass_right + 62.0 + 22.0 * F64(Int(event.passer) + Int(event.passed) - 1), y)}l10 -10l10 10l-10 10z"
-  })
+    diamonds.add("M{point(glass_right + 26.0, y)}l12 -10l12 10l-12 10z")
+    if event.row != dated_row and dated_y - y >= lettering.size {
+      dates.add(lettering.write(walk.sheet.dates[event.row], glass_right + 60.0, y))
+      (dated_y, dated_row) = (y, event.row)
+    }
+  }
 
-  "<path d='{diamonds.join("")}' fill='{gold}'/>"
+  "<path d='{diamonds}' fill='{gold}' stroke='{lead}' stroke-width='2'/>{dates}"
 }
 
 pub fn Lancet.draw(self, walk: Walk) -> Html {

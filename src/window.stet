@@ -17,7 +17,7 @@ const springing = 870.0  // The arch begins here.
 const lancet_top = 1830.0
 
 const night_blues: [Str; 8] = [
-  "#141a52", "#1b1f66", "#101543", "#221a5e", "#16265f", "#2a1856", "#0f1c4d", "#1d2a78",
+  "#151540", "#1c1a50", "#111236", "#231748", "#151f4a", "#2b1544", "#10183c", "#22205c",
 ]
 
 // The dark diamonds behind everything, in a tile that's large enough not to look repeated.
