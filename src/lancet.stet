@@ -1,8 +1,8 @@
 // The tall light in which the braid climbs, with its scale and its dates.
 import markup
-import ./braid { Dog }
-import ./course { Course, pairs }
-import ./layers { stack_leashes }
+import ./braid { Dog, Values }
+import ./course { Course }
+import ./layers { Band, stack_leashes }
 import ./paint {
   Lettering, glass_left, glass_right, gold, ink, lead, leash, own_jewel, point, short, strap,
   trailing_jewel,
@@ -102,27 +102,19 @@ fn Lancet.panes(self, walk: Walk) -> Html {
   "<g id='panes'>{glass}</g><path d='{all_outlines}' fill='url(#paws)'/>"
 }
 
-// Where two dogs stay level, one leash would hide the other, so both colours take turns.
-fn Lancet.shared_stretches(self, walk: Walk) -> Html {
-  var stripes: Html = ""
-  rows = walk.sheet.rows
-  for (dog, other) in pairs {
-    var path = "", from = 0
-    for row in 0..=rows.size {
-      if row < rows.size and rows[row].of(dog) == rows[row].of(other) { continue }
-      if row - 1 > from { path.add("M{@follow(dog, F64(from), F64(row - 1))}") }
-      from = row + 1
-    }
-
-    if path.is_empty() { continue }
-    for sharer in [dog, other] {
-      stripes.add("""
-        <path d="{path}" fill="none" stroke="{own_jewel(sharer).body}" stroke-width="{short(@thickness * 0.56)}" stroke-dasharray="12 24" stroke-dashoffset="{12 * Int(sharer)}"/>
-        """)
-    }
+// Where a dog stays level with the one above it, its leash would be hidden, so it shows as stripes.
+fn Lancet.stripes(self, rows: [Values], band: Band, hidden: Dog, above: Dog) -> Html {
+  var path = "", from = band.from
+  for row in band.from..=band.to + 1 {
+    if row <= band.to and rows[row].of(hidden) == rows[row].of(above) { continue }
+    if row - 1 > from { path.add("M{@follow(hidden, F64(from), F64(row - 1))}") }
+    from = row + 1
   }
 
-  stripes
+  if path.is_empty() { return "" }
+  """
+    <path class="stripes" d="{path}" fill="none" stroke="{own_jewel(hidden).body}" stroke-width="{short(@thickness * 0.56)}" stroke-dasharray="12 24" stroke-dashoffset="{12 * Int(hidden)}"/>
+    """
 }
 
 fn Lancet.leashes(self, walk: Walk) -> Html {
@@ -130,14 +122,17 @@ fn Lancet.leashes(self, walk: Walk) -> Html {
   overlap = min(0.3 / @row_height(), 0.1)
   for band in stack_leashes(walk.braid, @course) {
     (from, to) = (F64(band.from), F64(band.to))
-    for dog in band.stacking {
+    for layer, dog in band.stacking {
       lead_path = "M{@follow(dog, max(from - overlap, 0.0), to)}"
       leather_path = "M{@follow(dog, max(from - 2.0 * overlap, 0.0), to)}"
       pieces.add(strap(dog, @thickness, lead_path, leather_path))
+      for below in band.stacking[..layer] {
+        pieces.add(@stripes(walk.sheet.rows, band, below, dog))
+      }
     }
   }
 
-  "<g id='braid'>{pieces}</g>{@shared_stretches(walk)}"
+  "<g id='braid'>{pieces}</g>"
 }
 
 pub type End = foot | summit

@@ -114,3 +114,13 @@ test "a title can't add markup" {
   expect not svg.contains("<script") and not svg.contains("\u{1}")
   expect svg.contains("&lt;script&gt;&amp;")
 }
+
+test "two level leashes are striped, and a third can still pass over both" {
+  svg = picture_of(examples.rows_of([(2, 2, 0), (3, 3, 4)]))
+  painted = group(svg, "id", "braid").filter_map(token => {
+    :start(tag) = token else return none
+    tag.get("class").map(name => copy name)
+  })
+
+  expect painted == ["second", "first", "stripes", "third"]
+}
