@@ -17,3 +17,21 @@
 5. All three leashes are drawn on the one scale that the window shows.
 6. My numbers are never misread. A cell that isn't a number is refused, with its line.
 7. The same file and seed always give the same window, and making it never harms my file.
+
+## Other rules
+- Numbers are compared exactly, as written. They may have a currency or percent sign, thousands in
+  threes, an accountant's brackets, or an exponent up to ±324.
+- Cells may be separated by commas, semicolons, tabs or bars. With semicolons, a comma in any chosen
+  cell makes the comma the decimal mark. Otherwise it's the point.
+- A row in which a chosen cell is blank, NA, N/A, NaN or null is left out, and standard error says so.
+  Two whole rows are needed.
+- Without `--date`, the dates come from a column named like a time (Date, Year, Month and so on), or
+  else from the first column of text, or else they are row numbers.
+- If every date is an ISO year, month, day or timestamp, the rows are sorted by it. Otherwise they
+  keep the file's order, or its reverse with `--newest-first`. Rows are evenly spaced either way.
+- Dogs that are level keep their places, and their leashes show as stripes. A crossing is dated by
+  the first row in which the passer is ahead. Dogs that start level part without crossing.
+- The rose is tightened with the braid's ends held, so nothing slips away through its clasp.
+- Only an outright winner is crowned.
+- `--out` refuses to name the CSV that's named as input.
+- The exit code is 1 for a file that can't be read, used or written, and 2 for a bad command line.
