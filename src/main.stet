@@ -14,7 +14,7 @@ data Options {
   date: Text?,  // the column that holds the dates
   newest_first: Bool,  // the file starts with its latest row (ISO dates don't need this)
   title: Text = "The Window of Three Leashes",  // the words carved below the window
-  seed: Int = 0,  // chooses the sample
+  seed: Int = 0,  // chooses the sample and the breeds
   show: Product = :window,  // what to make
   out: cli.File?,  // save to this file, and don't print
 }
