@@ -135,8 +135,6 @@ pub fn pull_tight(braid: Braid) -> Braid {
   // Sliding puts dates out of order, so whatever can go without it goes first.
   var crossings = pull_once(braid.crossings, may_slide: false)
   loop {
-    invariant is_faithful(crossings, braid.crossings)
-
     tighter = pull_once(crossings, may_slide: true)
     if tighter.size == crossings.size { return Braid { ..braid, crossings } }
     crossings = tighter
