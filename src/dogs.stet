@@ -52,7 +52,7 @@ fn portrait(dog: Dog, breed: Breed, is_crowned: Bool) -> Html {
     <path d="M10 -108Q26 -140 59 -108L50 -60H12Z" fill="{breed.socks}" stroke="none"/>
     <path d="M10 -110L12 -24C4 -14 6 0 18 0H46C58 0 58 -16 49 -25L58 -110M24 0v-11M39 0v-11" fill="{breed.socks}"/>
     <path d="M-2 -195H32C46 -168 40 -146 30 -132L28 -142C24 -118 14 -100 -2 -87" fill="{breed.bib}" stroke-width="2.5"/>
-    <path d="M-1 -194Q24 -194 40 -208L47 -192Q28 -173 -1 -173" fill="{own_jewel(dog).body}"/>
+    <path d="M-3 -194Q24 -194 40 -208L47 -192Q28 -173 -3 -173" fill="{own_jewel(dog).body}"/>
     <circle cx="24" cy="-187" r="3.5" fill="{gold}" stroke="none"/>
     """
   eye: Html = """
