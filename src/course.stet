@@ -1,5 +1,4 @@
 // Where the leashes run. Time is counted in rows, and a *step* leads from one row to the next.
-import arrays
 import ./braid { Dog }
 import ./scale { Scale }
 import ./sheet { Sheet }
@@ -9,6 +8,10 @@ pub const pairs: [(Dog, Dog); 3] = [(:first, :second), (:first, :third), (:secon
 // Each leash is a cubic Bézier curve in each step. Positions run from 0 to 1 along the scale, and a
 // handle is the distance from a row's position to the control point after it.
 pub type Course { positions: List<[F64; 3]>, handles: List<[F64; 3]> }
+
+fn for_each_dog(measure: fn(Dog) -> F64) -> [F64; 3] {
+  [measure(:first), measure(:second), measure(:third)]
+}
 
 // It's flat at a turning point, so that a leash never swings beyond its values.
 fn smooth_handle(before: F64, at: F64, after: F64) -> F64 {
@@ -30,20 +33,16 @@ fn keeping_order(positions: [F64; 3], handles: [F64; 3]) -> [F64; 3] {
     if closing * share > gap { share = gap / closing }
   }
 
-  arrays.map(handles, handle => handle * share)
+  for_each_dog(dog => handles[Int(dog)] * share)
 }
 
 pub fn Course.new(sheet: Sheet, scale: Scale) -> Course {
-  positions = sheet.rows.map(
-    values => arrays.map([Dog.first, :second, :third], dog => scale.position(values.of(dog)))
-  )
+  positions = sheet.rows.map(values => for_each_dog(dog => scale.position(values.of(dog))))
   handles = List.filled_by(positions.size, row => {
     if row == 0 or row == positions.size - 1 { return [0.0; 3] }
-    smooth = arrays.map([0, 1, 2], dog => {
-      smooth_handle(positions[row - 1][dog], positions[row][dog], positions[row + 1][dog])
-    })
-
-    keeping_order(positions[row], smooth)
+    (before, at, after) = (positions[row - 1], positions[row], positions[row + 1])
+    smooth = for_each_dog(dog => smooth_handle(before[Int(dog)], at[Int(dog)], after[Int(dog)]))
+    keeping_order(at, smooth)
   })
 
   Course { positions, handles }
