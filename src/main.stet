@@ -31,17 +31,38 @@ type Failure { message: Text }
 
 fn say(message: Str) { io.print_error("leashes: {system.unquoted_line(message)}") }
 
+// Which file the input is, if that can be told. Standard input can only say before it's read.
+fn identify(input: cli.FileOrDash) -> io.Stat? {
+  if input.path() is some(path) { return io.stat(path) }
+  if Stdin.stat_file() is :ok(stat) { stat } else { none }
+}
+
+// A pipe doesn't say where its bytes came from, so then the file is known by what it holds. Only
+// its end is compared, since the shell may have skipped a title.
+fn would_overwrite(out: Path, source: io.Stat?, csv: [u8]) -> Bool {
+  target = io.stat(out) else return false
+  if source is some(stat) {
+    if stat.is_same_file(target) { return true }
+    if stat.kind == :file { return false }
+  }
+
+  if target.kind != :file or csv.is_empty() or target.size < csv.size { return false }
+  io.open(out).read_exact(target.size - csv.size, csv.size) is some(ending) and ending == csv
+}
+
+// Fails if saving the output would destroy what was read.
 fn read_csv(options: Options) -> Text {
   file = options.file else return sample_csv(options.seed)
-  bytes = io.reader_or_stdin(file.path()).read_all() catch error {
-    fail Failure { message: "{error}" }
+  source = identify(file)
+  bytes = io.reader_or_stdin(file.path()).read_all()
+  if options.out is some(out) and would_overwrite(out.path(), source, bytes) {
+    fail Failure { message: "--out would overwrite the CSV" }
   }
 
   bytes.into_text() else fail Failure { message: "the file isn't UTF-8. Save it as \"CSV UTF-8\"" }
 }
 
-fn load_sheet(options: Options) -> Sheet {
-  text = read_csv(options)
+fn load_sheet(text: Str, options: Options) -> Sheet {
   choice = Choice {
     columns: options.columns,
     date: options.date,
@@ -57,29 +78,25 @@ fn load_sheet(options: Options) -> Sheet {
   sheet
 }
 
-fn would_overwrite_input(options: Options) -> Bool {
-  input = options.file?.path() else return false
-  out = options.out else return false
-  io.is_same_file(input, out.path()) catch error { fail Failure { message: "{error}" } }
-}
-
 fn run(options: Options) {
-  if would_overwrite_input(options) { fail Failure { message: "--out would overwrite the CSV" } }
+  csv = read_csv(options)
   output = match options.show {
-    :window => draw_window(Walk(load_sheet(options)), options.title, options.seed)
-    :chronicle => Walk(load_sheet(options)).chronicle()
-    :sample => sample_csv(options.seed)
+    :window => draw_window(Walk(load_sheet(csv, options)), options.title, options.seed)
+    :chronicle => Walk(load_sheet(csv, options)).chronicle()
+    :sample => csv
   }
 
-  io.save_or_print(options.out?.path(), add => add(output)) catch error {
-    fail Failure { message: "{error}" }
-  }
+  io.save_or_print(options.out?.path(), add => add(output))
 }
 
 fn main() -> u8 {
   options = cli.read<Options>("leashes") catch error { return cli.report(error) }
   run(options) catch failure {
-    say(failure.message)
+    match failure {
+      Failure(refusal) => say(refusal.message)
+      io.Error(error) => say("{error}")
+    }
+
     return 1
   }
 

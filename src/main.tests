@@ -1,5 +1,5 @@
 // These tests run the real main on a simulated machine.
-import server/scenarios { CommandResult, read_file, run_command }
+import server/scenarios { CommandResult, read_file, run_command, write_file }
 
 const bills = """
   Month,Gas,Power,Water
@@ -68,6 +68,22 @@ test "--out saves, but never over the CSV" with scenarios {
     expect run_command("bills.csv -o ./bills.csv")
       == CommandResult { exit_code: 1, stderr: "leashes: --out would overwrite the CSV\n" }
     expect read_file("bills.csv") == bills
+  })
+}
+
+test "--out spares a CSV that comes by standard input, and replaces any other file" with scenarios {
+  with_tool(() => {
+    refusal = CommandResult { exit_code: 1, stderr: "leashes: --out would overwrite the CSV\n" }
+    expect run_command("- -o bills.csv", input: bills) == refusal
+    expect read_file("bills.csv") == bills
+
+    write_file("titled.csv", "Our bills\n{bills}")
+    expect run_command("- -o titled.csv", input: bills) == refusal
+    expect read_file("titled.csv") == "Our bills\n{bills}"
+
+    write_file("story", each("", "short", bills.replace("90", "91"), "{bills} and more"))
+    expect run_command("- -o story --show chronicle", input: bills) == CommandResult {}
+    expect read_file("story") == bills_chronicle
   })
 }
 

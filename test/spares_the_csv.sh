@@ -1,0 +1,38 @@
+#!/bin/sh
+# Tries the ways in which a real shell and disk can make the input and the output one file.
+set -eu
+"$PROGRAM" --show sample > original.csv
+
+refuses() {
+  rm -f bills.csv soft.csv hard.csv
+  cp original.csv bills.csv
+  ln -s bills.csv soft.csv
+  ln bills.csv hard.csv
+  status=0
+  sh -c "$1" 2> message || status=$?
+  if [ $status != 1 ] || [ "$(cat message)" != "leashes: --out would overwrite the CSV" ] ||
+    ! cmp -s bills.csv original.csv; then
+    echo "$1: exited with $status, and said: $(cat message)"
+    exit 1
+  fi
+}
+
+for out in bills.csv soft.csv hard.csv; do
+  refuses '"$PROGRAM" bills.csv -o '$out
+  refuses '"$PROGRAM" soft.csv -o '$out
+  refuses '"$PROGRAM" - -o '$out' < bills.csv'
+  refuses '"$PROGRAM" - -o '$out' <> bills.csv'
+  refuses '"$PROGRAM" /dev/stdin -o '$out' < bills.csv'
+  refuses 'cat bills.csv | "$PROGRAM" - -o '$out
+  refuses 'cat bills.csv | "$PROGRAM" /dev/stdin -o '$out
+  refuses '{ read -r first_line; "$PROGRAM" - -o '$out'; } < bills.csv'
+done
+
+# Any other file is replaced, even a copy of the CSV.
+"$PROGRAM" bills.csv > window.svg
+for command in '"$PROGRAM" bills.csv -o other' '"$PROGRAM" - -o other < bills.csv' \
+  'cat bills.csv | "$PROGRAM" - -o /dev/stdout | cat > other'; do
+  cp original.csv other
+  sh -c "$command"
+  cmp other window.svg
+done
