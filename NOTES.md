@@ -27,8 +27,10 @@
   Two whole rows are needed.
 - Without `--date`, the dates come from a column named like a time (Date, Year, Month and so on), or
   else from the first column of text, or else they are row numbers.
-- If every date is an ISO year, month, day or timestamp, the rows are sorted by it. Otherwise they
-  keep the file's order, or its reverse with `--newest-first`. Rows are evenly spaced either way.
+- If every date is an ISO year, month, day or timestamp, the rows are sorted by it, to the nanosecond.
+  A timestamp may leave out its seconds, its minutes or its offset, which is then UTC's. Otherwise the
+  rows keep the file's order, or its reverse with `--newest-first`, as rows with equal dates do. Rows
+  are evenly spaced either way.
 - Dogs that are level keep their places, and their leashes show as stripes. A crossing is dated by
   the first row in which the passer is ahead. Dogs that start level part without crossing.
 - The rose is tightened with the braid's ends held, so nothing slips away through its clasp.

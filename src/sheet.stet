@@ -1,7 +1,7 @@
 // Takes three columns and their dates from a CSV.
 import csv
-import time
 import unicode
+import zone
 import ./braid { Dog, Values }
 import ./number { DecimalMark, Number, read_number }
 
@@ -137,7 +137,29 @@ fn Grid.named_columns(self, names: [Text]) -> List<Int> {
   columns
 }
 
-data Entry { date: Text, numbers: List<Number> }
+// Milliseconds since 1970, and the nanoseconds beyond them.
+type Instant = (Int, Int)
+
+// ISO allows any number of digits in a fraction of a second, but the parser takes only nine.
+fn to_the_nanosecond(date: Str) -> Text {
+  (whole, some(rest)) = date.cut('.') else return date
+  digits = rest.bytes.find_where(byte => not byte.is_digit()) else rest.size
+  "{whole}.{rest[..min(digits, 9)]}{rest[digits..]}"
+}
+
+// Only ISO dates, since 03/04/2025 may be in March or in April. A time with no offset counts as
+// UTC.
+fn instant_of(date: Str) -> Instant? {
+  // ISO would read 1122024 as a day of the year 1122.
+  if date.size == 7 and date.to_int() is not none { return none }
+  parsed = try (zone.parse_iso8601(to_the_nanosecond(date))
+    else zone.parse_iso8601("{date}-01")
+    else zone.parse_iso8601("{date}-01-01"))
+  local = parsed.local_time()
+  (local.date.at(local.time).ms() - 1000 * (parsed.offset else 0), parsed.extra_nanos)
+}
+
+data Entry { date: Text, instant: Instant?, numbers: List<Number> }
 
 // Returns none if a value is missing.
 fn Grid.numbers_in(self, record: Record, columns: [Int], mark: DecimalMark) -> List<Number>? {
@@ -153,19 +175,10 @@ fn Grid.numbers_in(self, record: Record, columns: [Int], mark: DecimalMark) -> L
   if numbers.size == columns.size { numbers } else { none }
 }
 
-// Only ISO dates, since 03/04/2025 may be in March or in April.
-fn moment_of(date: Str) -> Moment? {
-  time.parse(date)
-    else time.parse("{date}Z")
-    else time.Date.parse(date)?.start_of_day()
-    else time.Date.parse("{date}-01")?.start_of_day()
-    else time.Date.parse("{date}-01-01")?.start_of_day()
-}
-
 fn put_oldest_first(edit entries: List<Entry>, is_newest_first: Bool) {
   if is_newest_first { entries.reverse() }
-  if entries.all(entry => moment_of(entry.date) is not none) {
-    entries.sort_by_int(entry => moment_of(entry.date)?.ms() else panic("every date was read"))
+  if entries.all(entry => entry.instant is not none) {
+    entries.sort_by(entry => entry.instant else panic("every date was read"))
   }
 }
 
@@ -191,7 +204,7 @@ pub fn read_sheet(text: Str, choice: Choice) -> Sheet {
 
     for value in numbers { exponent = min(exponent, value.exponent) }
     date = if date_column is some(column) { copy record.cells[column] } else { "row {index + 1}" }
-    entries.push(Entry { date, numbers })
+    entries.push(Entry { instant: instant_of(date), date, numbers })
   }
 
   if entries.size < 2 { fail Problem.too_few_rows }

@@ -34,6 +34,19 @@ test "ISO dates are put in order, and other dates stay as they are unless they'r
     ("2024-09-30", "2024-10-01"),
     ("2024-09-30 09:00:00", "2024-09-30 10:00:00"),
     ("2024-09-30T12:00:00+05:00", "2024-09-30T10:00:00Z"),
+    ("2025-01-01T10:00", "2025-01-02T10:00"),
+    ("2025-01-01 10:00", "2025-01-01 10:01"),
+    ("2025-01-01T12:00+05:00", "2025-01-01T10:00Z"),
+    ("2025-01-01T10:00Z", "2025-01-01T06:00-0500"),
+    ("2025-01-01T09", "2025-01-01T10"),
+    ("2025-01-01t10:00:00z", "2025-01-01t11:00z"),
+    ("2025-01-01T10:00:00.0001", "2025-01-01T10:00:00.0002"),
+    ("2025-01-01T10:00:00.000000001Z", "2025-01-01T10:00:00.000000002Z"),
+    ("2025-01-01T10:00:00.1000000000", "2025-01-01T10:00:00.2000000000Z"),
+    ("20241231", "20250101"),
+    ("20250101T090000Z", "20250101T100000Z"),
+    ("2025-01", "2025-01-01T00:01"),
+    ("0001", "9999-12-31T23:59"),
   )
   expect reading("date,a,b,c\n{late},4,5,6\n{early},1,2,3")
     == "a b c | {early}: 1 2 3 | {late}: 4 5 6"
@@ -41,6 +54,51 @@ test "ISO dates are put in order, and other dates stay as they are unless they'r
   text = "date,a,b,c\n2/1/25,4,5,6\n1/1/25,1,2,3"
   expect reading(text) == "a b c | 2/1/25: 4 5 6 | 1/1/25: 1 2 3"
   expect reading(text, Choice { is_newest_first: true }) == "a b c | 1/1/25: 1 2 3 | 2/1/25: 4 5 6"
+}
+
+test "dates that only look like ISO ones keep the file's order" {
+  (one, other) = each(
+    ("1122024", "1012025"),  // These are the first of December and of January, without a zero.
+    ("01122024", "01012025"),
+    ("2025-02-30", "2025-01-01"),
+    ("2025-01-02T25:00", "2025-01-01T10:00"),
+    ("2025-01-02", ""),
+  )
+  expect reading("date,a,b,c\n{one},1,2,3\n{other},4,5,6")
+    == "a b c | {one}: 1 2 3 | {other}: 4 5 6"
+}
+
+// An hour near the new year, and one of the ways to write it.
+data Stamp { hour: Hour, style: Style }
+type Hour = Int where -3 <= it <= 3
+
+table Style | separator: Str | ending: Str     | hours_ahead: Int {
+  hours     | "T"            | ""              | 0
+  minutes   | "T"            | ":00"           | 0
+  spaced    | " "            | ":00"           | 0
+  seconds   | "T"            | ":00:00"        | 0
+  fraction  | " "            | ":00:00.000000" | 0
+  utc       | "T"            | ":00Z"          | 0
+  east      | "T"            | ":00+02:00"     | 2
+  west      | "T"            | ":00:00-05:00"  | -5
+}
+
+fn Stamp.written(self) -> Text {
+  local = @hour + @style.hours_ahead
+  day = if local < 0 { "2024-12-31" } else { "2025-01-01" }
+  "{day}{@style.separator}{local.floor_mod(24).zero_pad(2)}{@style.ending}"
+}
+
+test "timestamps in any mix of styles are sorted, and equal ones keep their order" (
+  stamps: List<Stamp>,
+  is_newest_first: Bool,
+) {
+  if stamps.size < 2 { return }
+  var text = "date,a,b,c\n", order = List.filled_by(stamps.size, index => index)
+  for index, stamp in stamps { text.add("{stamp.written()},{index},0,0\n") }
+  if is_newest_first { order.reverse() }
+  rows = order.sorted_by(i => stamps[i].hour).map(i => "{stamps[i].written()}: {i} 0 0")
+  expect reading(text, Choice { is_newest_first }) == "a b c | {rows.join(" | ")}"
 }
 
 test "a row with a missing value is left out and remembered" {
