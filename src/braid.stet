@@ -78,14 +78,43 @@ spec fn happened(event: Overtaking, before: Values, after: Values) -> Bool {
     and value(after, event.passer) > value(after, event.passed)
     and (if passer_change > passed_change { event.is_passer_on_top })
     and (if passer_change < passed_change { not event.is_passer_on_top })
+    and (if passer_change == passed_change {
+      event.is_passer_on_top == (Int(event.passer) < Int(event.passed))
+    })
 }
 
-spec fn has_overtaking(crossings: [Crossing], row: Int, passer: Dog, passed: Dog) -> Bool {
-  any crossing in crossings {
+// Whether `dog` was behind `other` in the last row before `row` in which they weren't level.
+spec fn was_behind(rows: [Values], row: Int, dog: Dog, other: Dog) -> Bool {
+  if not 0 < row <= rows.size { return false }
+  lead = value(rows[row - 1], dog) - value(rows[row - 1], other)
+  if lead == 0 { was_behind(rows, row - 1, dog, other) } else { lead < 0 }
+}
+
+// Whether it's behind in the first row from `row` on in which they aren't level.
+spec fn will_be_behind(rows: [Values], row: Int, dog: Dog, other: Dog) -> Bool {
+  decreases rows.size - row
+
+  if not 0 <= row < rows.size { return false }
+  lead = value(rows[row], dog) - value(rows[row], other)
+  if lead == 0 { will_be_behind(rows, row + 1, dog, other) } else { lead < 0 }
+}
+
+spec fn overtakes(rows: [Values], row: Int, passer: Dog, passed: Dog) -> Bool {
+  0 <= row < rows.size
+    and was_behind(rows, row, passer, passed)
+    and value(rows[row], passer) > value(rows[row], passed)
+}
+
+spec fn times_crossed(crossings: [Crossing], row: Int, passer: Dog, passed: Dog) -> Int {
+  crossings.count(crossing => {
     crossing.event.row == row
       and crossing.event.passer == passer
       and crossing.event.passed == passed
-  }
+  })
+}
+
+spec fn stands_behind(order: Order, dog: Dog, other: Dog) -> Bool {
+  dog != other and (dog == order.last or other == order.leader)
 }
 
 fn is_ahead(values: Values, dog: Dog, other: Dog) -> Bool {
@@ -98,6 +127,9 @@ fn is_ahead(values: Values, dog: Dog, other: Dog) -> Bool {
 fn passes_over(before: Values, after: Values, dog: Dog, other: Dog) -> Bool {
   claim if change(before, after, dog) > change(before, after, other) { result }
   claim if change(before, after, dog) < change(before, after, other) { not result }
+  claim if change(before, after, dog) == change(before, after, other) {
+    result == (Int(dog) < Int(other))
+  }
 
   own_change = after.of(dog).sub(before.of(dog)).abs()
   other_change = after.of(other).sub(before.of(other)).abs()
@@ -110,11 +142,11 @@ const sorting_lanes: [Lane; 3] = [:rear, :front, :rear]
 
 // Dogs that start level stand as they will when they first part, so that parting isn't a crossing.
 fn starts_ahead(rows: [Values], dog: Dog, other: Dog) -> Bool {
-  proved require rows.size > 0
-  claim if value(rows[0], dog) > value(rows[0], other) { result }
-  claim if value(rows[0], dog) < value(rows[0], other) { not result }
+  claim result == will_be_behind(rows, 0, other, dog)
 
-  for values in rows {
+  for row, values in rows {
+    invariant will_be_behind(rows, 0, other, dog) == will_be_behind(rows, row, other, dog)
+
     if is_ahead(values, dog, other) { return true }
     if is_ahead(values, other, dog) { return false }
   }
@@ -122,9 +154,32 @@ fn starts_ahead(rows: [Values], dog: Dog, other: Dog) -> Bool {
   false
 }
 
+// The dogs can be ranked by how they will part, with no circle among them.
+proof fn partings_agree(rows: [Values], row: Int, one: Dog, two: Dog, three: Dog) {
+  decreases rows.size - row
+  claim not (will_be_behind(rows, row, one, two) and will_be_behind(rows, row, two, one))
+  claim if will_be_behind(rows, row, one, three) {
+    will_be_behind(rows, row, one, two) or will_be_behind(rows, row, two, three)
+  }
+
+  if 0 <= row < rows.size { partings_agree(rows, row + 1, one, two, three) }
+}
+
 fn starting_order(rows: [Values]) -> Order {
   require rows.size > 0
   claim is_in_order(result, rows[0])
+  claim every dog: Dog, other: Dog {
+    if will_be_behind(rows, 0, dog, other) { stands_behind(result, dog, other) }
+  }
+
+  prove every one: Dog, two: Dog, three: Dog {
+    not (will_be_behind(rows, 0, one, two) and will_be_behind(rows, 0, two, one))
+      and if will_be_behind(rows, 0, one, three) {
+        will_be_behind(rows, 0, one, two) or will_be_behind(rows, 0, two, three)
+      }
+  } by {
+    partings_agree(rows, 0, one, two, three)
+  }
 
   var order = Order { last: :first, middle: :second, leader: :third }
   for lane in sorting_lanes {
@@ -143,10 +198,14 @@ fn weave_step(start: Order, before: Values, after: Values, row: Int) -> Braid {
     crossing.event.row == row and happened(crossing.event, before, after)
   }
 
-  claim every passer: Dog, passed: Dog {
-    if value(before, passer) < value(before, passed)
-        and value(after, passer) > value(after, passed) {
-      has_overtaking(result.crossings, row, passer, passed)
+  claim every at: Int, passer: Dog, passed: Dog {
+    passes = stands_behind(start, passer, passed) and value(after, passer) > value(after, passed)
+    times_crossed(result.crossings, at, passer, passed) == if at == row and passes { 1 } else { 0 }
+  }
+
+  claim every dog: Dog, other: Dog {
+    if value(after, dog) == value(after, other) {
+      stands_behind(result.finish, dog, other) == stands_behind(start, dog, other)
     }
   }
 
@@ -172,19 +231,42 @@ pub fn weave(rows: [Values]) -> Braid {
     0 < row < rows.size and happened(crossing.event, rows[row - 1], rows[row])
   }
 
+  // Each overtaking is exactly one crossing, and nothing else is one.
+  claim every row: Int, passer: Dog, passed: Dog {
+    times_crossed(result.crossings, row, passer, passed)
+      == if overtakes(rows, row, passer, passed) { 1 } else { 0 }
+  }
+
   // A dog that's behind in one row and ahead in the next always gets its crossing.
   claim every row in 1..rows.size, passer: Dog, passed: Dog {
     if value(rows[row - 1], passer) < value(rows[row - 1], passed)
         and value(rows[row], passer) > value(rows[row], passed) {
-      has_overtaking(result.crossings, row, passer, passed)
+      times_crossed(result.crossings, row, passer, passed) == 1
     }
   }
 
+  claim result.crossings.map(crossing => crossing.event.row).is_sorted()
   claim is_in_order(result.start, rows[0]) and is_in_order(result.finish, rows[rows.size - 1])
 
   start = starting_order(rows)
   var order = start, crossings = List<Crossing>()
   for row in 1..rows.size {
+    invariant is_in_order(order, rows[row - 1])
+    invariant every dog: Dog, other: Dog {
+      if was_behind(rows, row, dog, other)
+          or (not was_behind(rows, row, other, dog) and will_be_behind(rows, row, dog, other)) {
+        stands_behind(order, dog, other)
+      }
+    }
+
+    invariant every at: Int, passer: Dog, passed: Dog {
+      times_crossed(crossings, at, passer, passed)
+        == if at < row and overtakes(rows, at, passer, passed) { 1 } else { 0 }
+    }
+
+    invariant every crossing in crossings { crossing.event.row < row }
+    invariant crossings.map(crossing => crossing.event.row).is_sorted()
+
     step = weave_step(order, rows[row - 1], rows[row], row)
     crossings.extend(step.crossings)
     order = step.finish
