@@ -117,6 +117,62 @@ spec fn stands_behind(order: Order, dog: Dog, other: Dog) -> Bool {
   dog != other and (dog == order.last or other == order.leader)
 }
 
+// Where the dogs stand after these crossings. It's none unless each crossing finds its passer just
+// behind the dog that it passes, in the lane that it names.
+pub spec fn order_after(start: Order, crossings: [Crossing]) -> Order? {
+  last = crossings.last() else return start
+  order = try order_after(start, crossings[..crossings.size - 1])
+  (passer, passed) = (last.event.passer, last.event.passed)
+  match last.lane {
+    :rear if order.last == passer and order.middle == passed => Order {
+      ..order,
+      last: passed,
+      middle: passer,
+    }
+    :front if order.middle == passer and order.leader == passed => Order {
+      ..order,
+      middle: passed,
+      leader: passer,
+    }
+    else => none
+  }
+}
+
+pub proof fn one_after_another(start: Order, early: [Crossing], late: [Crossing]) {
+  claim order_after(start, early + late)
+    == if order_after(start, early) is some(order) { order_after(order, late) } else { none }
+
+  if late.size > 0 { one_after_another(start, early, late[..late.size - 1]) }
+}
+
+// Whether each crossing's lane is where its two dogs are, all the way from start to finish.
+pub spec fn is_unbroken(braid: Braid) -> Bool {
+  order_after(braid.start, braid.crossings) == braid.finish
+}
+
+// All that it means for a braid to tell the story of these rows.
+pub spec fn is_braid_of(braid: Braid, rows: [Values]) -> Bool {
+  // Every crossing is real, and has the dog that changed more on top.
+  are_real = every crossing in braid.crossings {
+    row = crossing.event.row
+    0 < row < rows.size and happened(crossing.event, rows[row - 1], rows[row])
+  }
+
+  // Each overtaking is exactly one crossing, and nothing else is one.
+  are_exact = every row: Int, passer: Dog, passed: Dog {
+    times_crossed(braid.crossings, row, passer, passed)
+      == if overtakes(rows, row, passer, passed) { 1 } else { 0 }
+  }
+
+  rows.size > 0
+    and are_real
+    and are_exact
+    and braid.crossings.map(crossing => crossing.event.row).is_sorted()
+    and is_in_order(braid.start, rows[0])
+    and is_in_order(braid.finish, rows[rows.size - 1])
+    and is_unbroken(braid)
+}
+
 fn is_ahead(values: Values, dog: Dog, other: Dog) -> Bool {
   claim result == (value(values, dog) > value(values, other))
 
@@ -194,6 +250,7 @@ fn starting_order(rows: [Values]) -> Order {
 fn weave_step(start: Order, before: Values, after: Values, row: Int) -> Braid {
   proved require is_in_order(start, before)
   claim is_in_order(result.finish, after)
+  claim order_after(start, result.crossings) == result.finish
   claim every crossing in result.crossings {
     crossing.event.row == row and happened(crossing.event, before, after)
   }
@@ -224,18 +281,7 @@ fn weave_step(start: Order, before: Values, after: Values, row: Int) -> Braid {
 
 pub fn weave(rows: [Values]) -> Braid {
   require rows.size > 0
-
-  // Every crossing is real, and has the dog that changed more on top.
-  claim every crossing in result.crossings {
-    row = crossing.event.row
-    0 < row < rows.size and happened(crossing.event, rows[row - 1], rows[row])
-  }
-
-  // Each overtaking is exactly one crossing, and nothing else is one.
-  claim every row: Int, passer: Dog, passed: Dog {
-    times_crossed(result.crossings, row, passer, passed)
-      == if overtakes(rows, row, passer, passed) { 1 } else { 0 }
-  }
+  claim is_braid_of(result, rows)
 
   // A dog that's behind in one row and ahead in the next always gets its crossing.
   claim every row in 1..rows.size, passer: Dog, passed: Dog {
@@ -245,13 +291,11 @@ pub fn weave(rows: [Values]) -> Braid {
     }
   }
 
-  claim result.crossings.map(crossing => crossing.event.row).is_sorted()
-  claim is_in_order(result.start, rows[0]) and is_in_order(result.finish, rows[rows.size - 1])
-
   start = starting_order(rows)
   var order = start, crossings = List<Crossing>()
   for row in 1..rows.size {
     invariant is_in_order(order, rows[row - 1])
+    invariant order_after(start, crossings) == order
     invariant every dog: Dog, other: Dog {
       if was_behind(rows, row, dog, other)
           or (not was_behind(rows, row, other, dog) and will_be_behind(rows, row, dog, other)) {
@@ -268,6 +312,7 @@ pub fn weave(rows: [Values]) -> Braid {
     invariant crossings.map(crossing => crossing.event.row).is_sorted()
 
     step = weave_step(order, rows[row - 1], rows[row], row)
+    proof one_after_another(start, crossings, step.crossings)
     crossings.extend(step.crossings)
     order = step.finish
   }

@@ -1,5 +1,5 @@
 // What a braid's tangle is, and the two moves that keep it.
-import ./braid { Crossing, Overtaking }
+import ./braid { Crossing, Order, Overtaking, order_after }
 
 // Two braids of three strands can be moved into one another, with their ends held, exactly when
 // they have the same total twist and the same matrix (Burau's, at t = -1).
@@ -23,15 +23,25 @@ spec fn times(crossings: [Crossing], event: Overtaking) -> Int {
   crossings.count(crossing => crossing.event == event)
 }
 
+// Whether the lanes of `tight` fit its dogs wherever those of `loose` do, and lead to the same
+// places.
+spec fn leads_the_same_way(tight: [Crossing], loose: [Crossing]) -> Bool {
+  every start: Order {
+    if order_after(start, loose) is some(finish) { order_after(start, tight) == finish }
+  }
+}
+
 // Whether `tight` has the tangle of `loose`, and invents or repeats none of its overtakings.
 pub spec fn is_faithful(tight: [Crossing], loose: [Crossing]) -> Bool {
   tangle_of(tight) == tangle_of(loose)
+    and leads_the_same_way(tight, loose)
     and every event: Overtaking { times(tight, event) <= times(loose, event) }
 }
 
 proof fn same_ending(one: [Crossing], other: [Crossing], ending: [Crossing]) {
-  require tangle_of(one) == tangle_of(other)
+  require tangle_of(one) == tangle_of(other), leads_the_same_way(one, other)
   claim tangle_of(one + ending) == tangle_of(other + ending)
+  claim leads_the_same_way(one + ending, other + ending)
 
   if ending.size > 0 { same_ending(one, other, ending[..ending.size - 1]) }
 }
