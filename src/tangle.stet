@@ -1,5 +1,6 @@
 // What a braid's tangle is, and the two moves that keep it.
 import ./braid { Crossing, Order, Overtaking, order_after }
+import ./slack { slid }
 
 // Two braids of three strands can be moved into one another, with their ends held, exactly when
 // they have the same total twist and the same matrix (Burau's, at t = -1).
@@ -73,6 +74,7 @@ pub fn slide(edit crossings: List<Crossing>, at: Int) {
   require 0 <= at < crossings.size - 2
   require can_slide(crossings[at], crossings[at + 1], crossings[at + 2])
   claim is_faithful(crossings, old crossings) and crossings.size == old crossings.size
+  claim crossings == slid(old crossings, at)
 
   spec before = crossings
   (first, second, third) = (crossings[at], crossings[at + 1], crossings[at + 2])
