@@ -54,7 +54,7 @@ spec fn slack_ending() -> Ending {
   Ending { shape: :slack, lane: :rear, is_over: true, is_mixed: true }
 }
 
-spec fn extended(before: Ending, crossing: Crossing) -> Ending {
+pub spec fn extended(before: Ending, crossing: Crossing) -> Ending {
   (same_lane, same_twist) = (before.lane == crossing.lane, before.is_over == is_over(crossing))
   is_mixed = before.shape != :empty and (before.is_mixed or not same_twist)
   last = Ending { shape: :run, lane: crossing.lane, is_over: is_over(crossing), is_mixed }

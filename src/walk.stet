@@ -3,11 +3,12 @@ import printf
 import ./braid { Braid, Overtaking, is_braid_of, is_unbroken, weave }
 import ./knot { pull_tight }
 import ./sheet { Sheet }
+import ./slack { is_taut }
 import ./tangle { is_faithful }
 
 pub type Walk { pub readonly sheet: Sheet, pub readonly braid: Braid, pub readonly knot: Braid }
   claim is_braid_of(@braid, @sheet.rows)
-  claim is_faithful(@knot.crossings, @braid.crossings)
+  claim is_faithful(@knot.crossings, @braid.crossings) and is_taut(@knot.crossings)
   claim @knot.start == @braid.start and @knot.finish == @braid.finish and is_unbroken(@knot)
 
 pub fn Walk.new(take sheet: Sheet) -> Walk {
