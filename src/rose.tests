@@ -1,5 +1,6 @@
 import html
 import ./examples { Race, rows_of, sheet_of }
+import ./picture { Point, colours_at, leading_colours, trailing_colours, window_of }
 
 // The text that follows each start tag that matches, skipping any tags between.
 fn texts_after(picture: Html, is_wanted: fn(html.Tag) -> Bool) -> List<Text> {
@@ -49,4 +50,26 @@ test "a crowded rose thins its petals, but still names every crossing" {
   expect walk.knot.crossings.size == 400
   expect texts_after(rose, tag => tag.name == "title").size == 400
   expect texts_after(rose, tag => tag.get("class") == "date").size == max_petals - 1
+}
+
+fn radius_of(point: Point) -> F64 { point.x.hypot(point.y) }
+
+test "each pane has the colour of the dog that runs outermost, or innermost, there" (race: Race) {
+  window = window_of(race.rows())
+  panes = window.glass_in("rose")
+  straps = window.by_id("knot").children.filter_map(child => child.strap())
+  expect straps.all(strap => strap.colour == leading_colours[Int(strap.dog)])
+
+  for at in 1..straps[0].line.size - 1 by 7 {
+    placed =
+      straps.map(strap => (Int(strap.dog), strap.line[at])).sorted_by(one => radius_of(one.1))
+    for (inner, outer, colour) in [
+      (placed[0].1, placed[1].1, trailing_colours[placed[0].0]),
+      (placed[1].1, placed[2].1, leading_colours[placed[2].0]),
+    ] {
+      if radius_of(outer) - radius_of(inner) < 5.0 { continue }
+      between = Point { x: (inner.x + outer.x) / 2.0, y: (inner.y + outer.y) / 2.0 }
+      expect colours_at(panes, between) == [copy colour]
+    }
+  }
 }

@@ -2,16 +2,15 @@
 import html
 import ./braid { Dog, Values }
 import ./examples { Race, sheet_of }
+import ./picture {
+  Point, colours_at, leading_colours, number_in, trailing_colours, window_of, xs_at,
+}
 
 // A piece of a leash, with the ends of its curves from bottom to top.
 data Piece { dog: Dog, knots: List<(F64, F64)> }
 
 // The pieces are in the order that they're painted.
 data Reading { pieces: List<Piece> = [], ticks: List<(F64, F64)> = [] }
-
-fn number_in(text: Str) -> F64 {
-  text.replace("−", "-").to_float() else panic("not a number: {text}")
-}
 
 fn knots_of(path: Str) -> List<(F64, F64)> {
   path[1..].replace("L", "C").split('C').map(command => {
@@ -103,6 +102,62 @@ test "where two leashes swap sides, the one that moved further is painted later"
       }
     }
   }
+}
+
+// Probes between the leashes, four times in each step, wherever they leave room.
+fn check_panes(rows: [Values]) {
+  window = window_of(rows)
+  panes = window.glass_in("panes")
+  straps = window.by_id("braid").children.filter_map(child => child.strap())
+  expect straps.all(strap => strap.colour == leading_colours[Int(strap.dog)])
+
+  heights = straps.flat_map(strap => strap.line.map(point => point.y)).sorted_by(y => y)
+  (top, bottom) = (heights[0] + 1.0, heights[heights.size - 1] - 1.0)
+  for probe in 0..=4 * rows.size {
+    y = top + (bottom - top) * F64(probe) / F64(4 * rows.size)
+    xs = Dog.all.map(dog => {
+      straps.flat_map(strap => if strap.dog == dog { xs_at(strap.line, y) } else { [] })[0]
+    })
+
+    [last, middle, leader] =
+      Dog.all.map(dog => Int(dog)).sorted_by(dog => xs[dog]) else panic("three dogs")
+    for (left, right, colour) in [
+      (xs[last], xs[middle], trailing_colours[last]),
+      (xs[middle], xs[leader], leading_colours[leader]),
+    ] {
+      if right - left < 20.0 { continue }
+      for x in [left + 8.0, right - 8.0] {
+        expect colours_at(panes, Point { x, y }) == [copy colour]
+      }
+    }
+
+    for x in [xs[last] - 8.0, xs[leader] + 8.0] {
+      expect colours_at(panes, Point { x, y }).is_empty()
+    }
+  }
+}
+
+test "each pane has the colour of the dog that leads, or is last, there" (race: Race) {
+  check_panes(race.rows())
+}
+
+test "so it does when each dog takes every place, alone, level, and all at once" {
+  check_panes(examples.rows_of([
+    (0, 4, 9),
+    (4, 0, 9),
+    (9, 0, 4),
+    (9, 4, 0),
+    (4, 9, 0),
+    (0, 9, 4),
+    (0, 9, 9),
+    (0, 4, 9),
+    (9, 5, 0),
+    (0, 3, 9),
+    (9, 3, 0),
+    (4, 4, 4),
+    (0, 4, 9),
+    (0, 0, 9),
+  ]))
 }
 
 test "a title can't add markup" {
