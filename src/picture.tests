@@ -100,18 +100,19 @@ pub const trailing_colours: [Str; 3] = ["#f57f14", "#9a36dc", "#f0c81e"]
 
 // The colour of one of the stops in a shape's gradient.
 pub fn Element.stop_colour(self, shape: Element, stop: Int) -> Text {
-  @by_id(shape.get("fill").trim_prefix("url(#").trim_suffix(")")).children[stop].get("stop-color")
+  definitions = @children.first_where(child => child.tag.name == "defs") else panic("no defs")
+  gradient = definitions.by_id(shape.get("fill").trim_prefix("url(#").trim_suffix(")"))
+  gradient.children[stop].get("stop-color")
 }
 
 pub data Glass { colour: Text, outline: List<Point> }
 
 pub fn Element.glass_in(self, id: Str) -> List<Glass> {
-  definitions = @children.first_where(child => child.tag.name == "defs") else panic("no defs")
   shapes =
     @by_id(id).children.filter(child => child.tag.name == "path" and child.get("fill") != "none")
   shapes.map(pane => {
     points = pane.points()
-    Glass { colour: definitions.stop_colour(pane, 1), outline: points + [points[0]] }
+    Glass { colour: @stop_colour(pane, 1), outline: points + [points[0]] }
   })
 }
 

@@ -1,6 +1,10 @@
 import html
+import random
+import ./braid { Values }
 import ./examples { Race, rows_of, sheet_of }
-import ./picture { Point, colours_at, leading_colours, trailing_colours, window_of }
+import ./picture {
+  Element, Point, colours_at, leading_colours, number_in, trailing_colours, window_of,
+}
 
 // The text that follows each start tag that matches, skipping any tags between.
 fn texts_after(picture: Html, is_wanted: fn(html.Tag) -> Bool) -> List<Text> {
@@ -72,4 +76,84 @@ test "each pane has the colour of the dog that runs outermost, or innermost, the
       expect colours_at(panes, between) == [copy colour]
     }
   }
+}
+
+// Clockwise from the bottom, as SVG's `rotate` turns a petal.
+fn degrees_of(point: Point) -> F64 { (point.x.atan2(-point.y) / tau * 360.0) + 180.0 }
+
+// A crossing as the rose shows it: the arc that it takes up, its tooltip and its top leash's
+// colour.
+data Bridge { from: F64, to: F64, words: Text, colour: Text }
+
+// Also checks that the leashes under each tooltip do what it says.
+fn bridges_in(window: Element) -> List<Bridge> {
+  names = ["Gas", "Power", "Water"]
+  parts = window.by_id("knot").children
+  leashes = parts[..3].map(part => part.strap()?.line else panic("the leashes come first"))
+  var bridges = List<Bridge>()
+  for part in parts[3..] {
+    words = part.children[0].text
+    top = part.children[1].strap() else panic("a tooltip has its leash")
+    from = leashes[Int(top.dog)].find(top.line[0]) else panic("it lies on its own leash")
+    to = from + top.line.size - 1
+    expect leashes[Int(top.dog)][from..to + 1] == top.line
+
+    passes = [(0, 1), (0, 2), (1, 0), (1, 2), (2, 0), (2, 1)].filter(((dog, other)) => {
+      radius_of(leashes[dog][from]) < radius_of(leashes[other][from])
+        and radius_of(leashes[dog][to]) > radius_of(leashes[other][to])
+    })
+
+    [(passer, passed)] = passes else panic("{words}: not exactly one pair crosses here")
+    expect Int(top.dog) == passer or Int(top.dog) == passed
+    way = if Int(top.dog) == passer { "over" } else { "under" }
+    expect words.ends_with(": {names[passer]} overtakes {names[passed]}, passing {way}")
+    (start, end) = (top.line[0], top.line[top.line.size - 1])
+    bridges.push(Bridge { from: degrees_of(start), to: degrees_of(end), words, colour: top.colour })
+  }
+
+  bridges
+}
+
+// Returns the number of crossings in the rose.
+fn check_petals(rows: [Values]) -> Int {
+  window = window_of(rows)
+  bridges = bridges_in(window)
+  knot = Walk(sheet_of(copy rows)).knot.crossings
+  expect bridges.map(bridge => copy bridge.words.cut(':').0) == knot.map(c => "day {c.event.row}")
+
+  var dated = List<Int>()
+  for petal in window.by_id("rose").children[1].children {
+    [date] = petal.all_with("class", "date") else continue
+    degrees = number_in(petal.get("transform").trim_prefix("rotate(").trim_suffix(")"))
+
+    // A petal may point between two crossings, and angles are rounded.
+    beside = bridges.find_last_where(bridge => {
+      bridge.from - 0.02 <= degrees <= bridge.to + 0.02
+        and bridge.words.starts_with("{date.children[0].text}:")
+        and bridge.colour == window.stop_colour(petal.children[0], 2)
+    })
+
+    dated.push(beside else panic("{date.children[0].text} isn't beside its crossing"))
+  }
+
+  expect dated.size == min(bridges.size, 95)
+  expect Set.of(dated).size == dated.size
+  bridges.size
+}
+
+test "a petal has the date and the top dog's colour of the crossing beside it" (race: Race) {
+  _ = check_petals(race.rows())
+}
+
+test "so it does where plain petals stop, and where there are too few for the dates" {
+  crossings = each(1, 10, 20, 21, 22, 94, 95, 96, 97, 143, 191, 400)
+  twisting = [(0, 5, 99), (9, 5, 99), (9, 20, 99), (0, 19, 99)]
+  rows = List.filled_by(2 * crossings, row => twisting[row % 4])
+  expect check_petals(rows_of(rows)) == crossings
+}
+
+test "so it does in a crowded rose of all three dogs" {
+  var rng = random.new(1)
+  rows = List.filled_by(600, _ => (rng.below(100), rng.below(100), rng.below(100)))
+  expect check_petals(rows_of(rows)) > 150
 }
