@@ -1,16 +1,16 @@
 // These tests read the finished SVG, as a viewer would.
-import html
 import ./braid { Dog, Values }
 import ./examples { Race, sheet_of }
 import ./picture {
-  Point, colours_at, leading_colours, number_in, trailing_colours, window_of, xs_at,
+  Element, Point, read_svg, colours_at, leading_colours, number_in, trailing_colours, window_of,
+  xs_at,
 }
 
 // A piece of a leash, with the ends of its curves from bottom to top.
 data Piece { dog: Dog, knots: List<(F64, F64)> }
 
 // The pieces are in the order that they're painted.
-data Reading { pieces: List<Piece> = [], ticks: List<(F64, F64)> = [] }
+data Reading { pieces: List<Piece> }
 
 fn knots_of(path: Str) -> List<(F64, F64)> {
   path[1..].replace("L", "C").split('C').map(command => {
@@ -19,44 +19,22 @@ fn knots_of(path: Str) -> List<(F64, F64)> {
   })
 }
 
-// The tokens inside the first group with this attribute.
-fn group(svg: Str, attribute: Str, value: Str) -> List<html.Token> {
-  var inside = List<html.Token>(), depth = 0
-  for token in html.tokens(svg) {
-    if depth > 0 { inside.push(token) }
-    if token is :start(tag) and tag.name == "g" and (depth > 0 or tag.get(attribute) == value) {
-      depth += 1
+fn read_leashes(window: Element) -> Reading {
+  pieces = window.by_id("braid").children.filter_map(child => {
+    Piece {
+      dog: try Dog.from_name(child.get("class")),
+      knots: knots_of(child.children[0].get("d")),
     }
+  })
 
-    if token is :end(name) and name == "g" and depth > 0 {
-      depth -= 1
-      if depth == 0 { return inside }
-    }
-  }
-
-  panic("no group has {attribute}={value}")
+  Reading { pieces }
 }
 
-fn read_picture(svg: Str) -> Reading {
-  var reading = Reading {}, dog: Dog? = none, x: F64? = none
-  for token in group(svg, "id", "braid") {
-    :start(tag) = token else continue
-    if tag.get("class") is some(name) {
-      dog = Dog.from_name(name)
-    } else if dog.take() is some(owner) {
-      reading.pieces.push(Piece { dog: owner, knots: knots_of(tag.get("d") else "") })
-    }
-  }
-
-  for token in group(svg, "class", "scale") {
-    if token is :start(tag) and tag.name == "text" { x = tag.get("x").map(text => number_in(text)) }
-    if token is :text(label) and x.take() is some(at) { reading.ticks.push((at, number_in(label))) }
-  }
-
-  reading
+// Where each label on a scale bar is, and what it says.
+fn ticks_on(bar: Element) -> List<(F64, F64)> {
+  labels = bar.children.filter(child => child.tag.name == "text")
+  labels.map(label => (number_in(label.get("x")), number_in(label.text)))
 }
-
-fn picture_of(rows: [Values]) -> Text { draw_window(Walk(sheet_of(copy rows)), "Title", seed: 0) }
 
 // The heights of the rows, and where this leash is in each. A piece's first knot only joins it to
 // the piece before, and the very last knot is on the bar.
@@ -68,17 +46,46 @@ fn Reading.rows_of(self, dog: Dog) -> List<(F64, F64)> {
   copy knots[..knots.size - 1]
 }
 
-test "every value can be read off the scale, from any leash" (race: Race) {
-  rows = race.rows()
-  reading = read_picture(picture_of(rows))
-  (left, low) = reading.ticks[0]
-  (right, high) = reading.ticks[reading.ticks.size - 1]
+// The values count in units from a millionth of a millionth, which is written with an exponent,
+// to 1.
+type Exponent = Int where -12 <= it <= 0
+
+test "every value can be read off the scale, from any leash" (
+  race: Race,
+  exponent: Exponent,
+  stretch: u16,
+  shift: i16,
+) {
+  spread = race.steps.map(
+    ((a, b, c)) => (
+      Int(a) * (Int(stretch) + 1) + Int(shift),
+      Int(b) * (Int(stretch) + 1) + Int(shift),
+      Int(c) * (Int(stretch) + 1) + Int(shift),
+    )
+  )
+  rows = examples.rows_of(spread)
+  window = read_svg(draw_window(Walk(sheet_of(copy rows, exponent)), "Title", seed: 0))
+  [ticks, other_ticks] = window.all_with("class", "scale").map(bar => ticks_on(bar)) else {
+    panic("there's a bar at each end")
+  }
+
+  expect ticks == other_ticks
+  (left, low) = ticks[0]
+  (right, high) = ticks[ticks.size - 1]
+
+  // Places are rounded to a hundredth.
+  for (x, label) in ticks {
+    expect x.is_near(left + (right - left) * (label - low) / (high - low), 0.006)
+  }
+
+  reading = read_leashes(window)
   for dog in Dog.all {
     knots = reading.rows_of(dog)
     expect knots.size == rows.size
     for row, (x, y) in knots {
       value = rows[row].of(dog).to_float() else panic("the values are small")
-      expect (low + (high - low) * (x - left) / (right - left) - value).abs() < 0.001
+      share = (value * 10.0.powi(exponent) - low) / (high - low)
+      expect x.is_near(left + (right - left) * share, 0.006) and left <= x <= right
       expect y == reading.rows_of(:first)[row].1
       if row > 0 { expect y < knots[row - 1].1 }
     }
@@ -86,7 +93,7 @@ test "every value can be read off the scale, from any leash" (race: Race) {
 }
 
 test "where two leashes swap sides, the one that moved further is painted later" (race: Race) {
-  reading = read_picture(picture_of(race.rows()))
+  reading = read_leashes(window_of(race.rows()))
   leashes = Dog.all.map(dog => reading.rows_of(dog))
   for row in 1..race.steps.size {
     y = (leashes[0][row - 1].1 + leashes[0][row].1) / 2.0
@@ -102,6 +109,67 @@ test "where two leashes swap sides, the one that moved further is painted later"
       }
     }
   }
+}
+
+test "so it is at every crossing, even one that passes by way of a tie" (race: Race) {
+  rows = race.rows()
+  reading = read_leashes(window_of(rows))
+  heights = reading.rows_of(:first).map(knot => knot.1)
+  for crossing in braid.weave(rows).crossings {
+    event = crossing.event
+    y = (heights[event.row - 1] + heights[event.row]) / 2.0
+    pair = reading.pieces
+      .filter(piece => piece.knots[0].1 > y > piece.knots[piece.knots.size - 1].1)
+      .map(piece => piece.dog)
+      .filter(dog => dog == event.passer or dog == event.passed)
+    expect pair.size == 2 and (pair[1] == event.passer) == event.is_passer_on_top
+  }
+}
+
+// The dates that are carved on one side of the braid, each with its row and the height of its
+// middle.
+fn carved_dates(window: Element, anchor: Str) -> List<(Int, F64)> {
+  window.children.filter(child => child.get("text-anchor") == anchor).map(label => {
+    row = label.text.trim_prefix("day ").to_int() else panic("not a date: {label.text}")
+    (row, number_in(label.get("y")) - 0.33 * number_in(label.get("font-size")))
+  })
+}
+
+fn check_dates(rows: [Values]) {
+  window = window_of(rows)
+  heights = read_leashes(window).rows_of(:first).map(knot => knot.1)
+  left = carved_dates(window, "end")
+  expect left[0].0 == 0 and left[left.size - 1].0 == rows.size - 1
+  for (row, y) in left { expect y.is_near(heights[row], 0.02) }
+
+  lasting = Walk(sheet_of(copy rows)).knot.crossings.map(crossing => crossing.event.row).sorted()
+  right = carved_dates(window, "start")
+  expect right.first()?.0 == lasting.first()
+  for (row, y) in right {
+    expect lasting.has(row) and heights[row] - 0.02 <= y <= heights[row - 1] + 0.02
+  }
+
+  [marks] = window.children.filter(
+    child => child.get("fill") == gold and child.tag.name == "path"
+  ) else {
+    panic("the diamonds are one path")
+  }
+
+  diamonds =
+    marks.get("d").split('M').list()[1..].map(mark => number_in(mark.cut('l').0.cut(' ').1 else ""))
+  expect diamonds.size == lasting.size
+  for at, y in diamonds { expect heights[lasting[at]] <= y <= heights[lasting[at] - 1] }
+}
+
+test "dates are carved at their rows, and diamonds at the crossings that last" (race: Race) {
+  check_dates(race.rows())
+}
+
+test "so they are where there's no room for every date" {
+  var rng = random.new(1)
+  check_dates(
+    examples.rows_of(List.filled_by(300, _ => (rng.below(9), rng.below(9), rng.below(9))))
+  )
 }
 
 // Probes between the leashes, four times in each step, wherever they leave room.
@@ -171,11 +239,7 @@ test "a title can't add markup" {
 }
 
 test "two level leashes are striped, and a third can still pass over both" {
-  svg = picture_of(examples.rows_of([(2, 2, 0), (3, 3, 4)]))
-  painted = group(svg, "id", "braid").filter_map(token => {
-    :start(tag) = token else return none
-    tag.get("class").map(name => copy name)
-  })
-
+  window = window_of(examples.rows_of([(2, 2, 0), (3, 3, 4)]))
+  painted = window.by_id("braid").children.map(child => copy child.get("class"))
   expect painted == ["second", "first", "stripes", "third"]
 }
