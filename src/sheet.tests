@@ -128,3 +128,128 @@ test "damage never makes the reader panic" (position: u8, replacement: Text) {
   at = Int(position) % text.size
   _ = reading("{text[..at]}{replacement}{text[at + 1..]}")
 }
+
+// An amount in hundredths, and one of the ways in which people write it.
+data Amount { cents: i32, notation: Notation }
+type Notation = plain | signed | grouped | dollars | euros | percent | accounts | scientific
+
+fn Amount.written(self, mark: DecimalMark) -> Text {
+  (size, minus) = (Int(@cents).abs(), if @cents < 0 { "-" } else { "" })
+  (point, between) = if mark == :point { (".", ",") } else { (",", ".") }
+  fraction = "{point}{(size % 100).zero_pad(2)}"
+  grouped = (size / 100).with_commas().replace(",", between) + fraction
+  match @notation {
+    :plain => "{minus}{size / 100}{fraction}"
+    :signed => "{if @cents < 0 { "−" } else { "+" }}{size / 100}{fraction}"
+    :grouped => "{minus}{grouped}"
+    :dollars => "{minus}${grouped}"
+    :euros => "{minus}{grouped} €"
+    :percent => "{minus}{grouped}%"
+    :accounts => if @cents < 0 { "(£{grouped})" } else { "£{grouped}" }
+    :scientific => "{minus}{size}{point}0E-2"
+  }
+}
+
+type Cell = amount(Amount) | missing(Gap) | mistake(Mistake)
+
+table Gap | written: Str {
+  blank   | ""
+  na      | "NA"
+  slashed | "n/a"
+  nan     | "NaN"
+  null    | "null"
+}
+
+table Mistake | written: Str {
+  letter      | "2O"
+  dash        | "-"
+  range       | "1-2"
+  marks       | "1.2,3.4"
+}
+
+// Most cells are amounts, so that most sheets are read to their end.
+data Line { amounts: [Amount; 4], oddity: (Column, Cell)? }
+type Column = Int where 0 <= it <= 3
+
+fn Line.cell(self, column: Int) -> Cell {
+  if @oddity is some((at, cell)) and at == column { cell } else { :amount(@amounts[column]) }
+}
+
+table Dialect | separator: Str | mark: DecimalMark {
+  commas      | ","            | :point
+  tabs        | "\t"           | :point
+  bars        | "|"            | :point
+  semicolons  | ";"            | :comma
+}
+
+const headings: [Str; 4] = ["a", "b", "c", "d"]
+
+fn csv_of(lines: [Line], dialect: Dialect) -> Text {
+  var text = headings.join(dialect.separator)
+  for line in lines {
+    cells = List.filled_by(4, column => match line.cell(column) {
+      :amount(amount) => amount.written(dialect.mark)
+      :missing(gap) => copy gap.written
+      :mistake(mistake) => copy mistake.written
+    })
+
+    text.add("\n")
+    text.add(
+      cells
+        .map(cell => if cell.contains(dialect.separator) { "\"{cell}\"" } else { copy cell })
+        .join(dialect.separator)
+    )
+  }
+
+  text
+}
+
+test "each chosen cell is read exactly, left out or refused with its line" (
+  lines: List<Line>,
+  dialect: Dialect,
+  first: Column,
+  is_backward: Bool,
+) {
+  columns = [0, 1, 2].map(dog => (first + if is_backward { -dog } else { dog }).floor_mod(4))
+  choice = Choice { columns: columns.map(column => copy headings[column]) }
+  text = csv_of(lines, dialect)
+  var rows = List<List<Int>>(), left_out = List<Int>()
+  for index, line in lines {
+    var row = List<Int>()
+    for column in columns {
+      if line.cell(column) is :amount(amount) { row.push(Int(amount.cents)) }
+      if line.cell(column) is :mistake(mistake) and lines.size >= 2 {
+        expect reading(text, choice)
+          == "line {index + 2}: \"{mistake.written}\" under {headings[column]} isn't a number"
+        return
+      }
+    }
+
+    if row.size == 3 { rows.push(row) } else { left_out.push(index + 2) }
+  }
+
+  if rows.size < 2 {
+    expect read_sheet(text, choice) fails :too_few_rows
+    return
+  }
+
+  sheet = read_sheet(text, choice)
+  expect sheet.names == choice.columns and sheet.incomplete_lines == left_out
+  expect sheet.rows.size == rows.size
+  for at, row in rows {
+    for dog in Dog.all {
+      expect sheet.value(at, dog).in_units(-9).to_int() == row[Int(dog)] * 10_000_000
+    }
+  }
+}
+
+test "a mistake's line counts blank lines, and the lines inside a quoted cell" {
+  expect reading("note,a,b,c\n\"two\nlines\",1,2,3\n\nx,4,5,6\ny,7,8,nine")
+    == "line 6: \"nine\" under c isn't a number"
+}
+
+test "with semicolons, the point is the decimal mark until a chosen cell has a comma" {
+  expect reading("t;a;b;c\n1,5;1.200;2;3\n2;4;5;6") == "a b c | 1,5: 1.2 2 3 | 2: 4 5 6"
+  expect reading("t;a;b;c\n1;1.200;2;3\n2;4;5;6,5") == "a b c | 1: 1,200 2 3 | 2: 4 5 6.5"
+  expect reading("t;a;b;c\n1;1.5;2;3\n2;4;5;6,5") == "line 2: \"1.5\" under a isn't a number"
+}
