@@ -6,6 +6,22 @@ import ./sheet { Choice, Sheet, read_sheet }
 import ./walk { Walk }
 import ./window { draw_window }
 
+// A window depends on no clock and no chance, apart from the seed.
+claim never uses Clock
+claim never uses Random
+
+// The only file that's changed is --out, and only once it has been checked against the input.
+claim never uses files except [
+  io.stat,
+  io.open,
+  io.File.read_exact,
+  io.reader_or_stdin,
+  io.Reader.read_all,
+  io.save_or_print,
+]
+
+claim never uses io.save_or_print except [run]
+
 // Turns three columns of a CSV into a cathedral window of braided dog leashes, as SVG.
 data Options {
   // a CSV with a row of names, or - for standard input (a sample, if left out)
@@ -79,6 +95,13 @@ fn load_sheet(text: Str, options: Options) -> Sheet {
 }
 
 fn run(options: Options) {
+  claim before io.save_or_print(saved, _) {
+    saved == options.out?.path()
+      and if options.file is not none and saved is some(out) {
+        would_overwrite(out: out) returned false
+      }
+  }
+
   csv = read_csv(options)
   output = match options.show {
     :window => draw_window(Walk(load_sheet(csv, options)), options.title, options.seed)

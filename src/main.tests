@@ -1,5 +1,5 @@
 // These tests run the real main on a simulated machine.
-import server/scenarios { CommandResult, read_file, run_command, write_file }
+import server/scenarios { CommandResult, check_all_or_nothing, read_file, run_command, write_file }
 
 const bills = """
   Month,Gas,Power,Water
@@ -84,6 +84,34 @@ test "--out spares a CSV that comes by standard input, and replaces any other fi
     write_file("story", each("", "short", bills.replace("90", "91"), "{bills} and more"))
     expect run_command("- -o story --show chronicle", input: bills) == CommandResult {}
     expect read_file("story") == bills_chronicle
+  })
+}
+
+test "a kill, a power cut or a failing disk leaves the CSV whole, and --out old or new"
+    with scenarios {
+  with_tool(() => {
+    write_file("story", "an older story")
+    check_all_or_nothing("bills.csv -o story --show chronicle")
+    expect read_file("bills.csv") == bills
+  })
+}
+
+test "a run that fails leaves --out as it was" with scenarios {
+  with_tool(() => {
+    write_file("story", "an older story")
+    expect run_command("bills.csv Gas Power gas -o story") == CommandResult {
+      exit_code: 1,
+      stderr: "leashes: \"gas\" was chosen twice, and a dog can't race itself\n",
+    }
+
+    expect run_command("- -o story", input: [0xa3]) == CommandResult {
+      exit_code: 1,
+      stderr: "leashes: the file isn't UTF-8. Save it as \"CSV UTF-8\"\n",
+    }
+
+    expect read_file("story") == "an older story"
+    expect run_command("bills.csv -o lost/story")
+      == CommandResult { exit_code: 1, stderr: "leashes: \"lost/story\": no such file or folder\n" }
   })
 }
 
