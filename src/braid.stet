@@ -200,9 +200,7 @@ const sorting_lanes: [Lane; 3] = [:rear, :front, :rear]
 fn starts_ahead(rows: [Values], dog: Dog, other: Dog) -> Bool {
   claim result == will_be_behind(rows, 0, other, dog)
 
-  for row, values in rows {
-    invariant will_be_behind(rows, 0, other, dog) == will_be_behind(rows, row, other, dog)
-
+  for values in rows {
     if is_ahead(values, dog, other) { return true }
     if is_ahead(values, other, dog) { return false }
   }
@@ -294,8 +292,9 @@ pub fn weave(rows: [Values]) -> Braid {
   start = starting_order(rows)
   var order = start, crossings = List<Crossing>()
   for row in 1..rows.size {
-    invariant is_in_order(order, rows[row - 1])
     invariant order_after(start, crossings) == order
+
+    // Each pair stands as it last did when it wasn't level, or else as it will when it first parts.
     invariant every dog: Dog, other: Dog {
       if was_behind(rows, row, dog, other)
           or (not was_behind(rows, row, other, dog) and will_be_behind(rows, row, dog, other)) {

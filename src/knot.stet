@@ -29,11 +29,7 @@ fn run_start(crossings: [Crossing], last: Int) -> Int {
   claim result == start_of_run(crossings, last)
 
   var start = last
-  while start > 0 and is_alike(crossings[start - 1], crossings[last]) {
-    invariant start_of_run(crossings, start) == start_of_run(crossings, last)
-
-    start -= 1
-  }
+  while start > 0 and is_alike(crossings[start - 1], crossings[last]) { start -= 1 }
 
   start
 }
@@ -135,7 +131,6 @@ fn find_pull(crossings: [Crossing], may_slide: Bool) -> Pull? {
   if top < 1 { return none }
   proof shape_always_fits(crossings, top)
   proof twists_always_fit(crossings, top)
-  prove ending_of(crossings) == extended(ending_of(crossings[..top]), crossings[top])
   if undoes(crossings[top - 1], crossings[top]) { return Pull { slides: [], meeting: top - 1 } }
   if not may_slide or is_alike(crossings[top - 1], crossings[top]) { return none }
 
@@ -161,7 +156,6 @@ fn pull_once(loose: [Crossing], may_slide: Bool) -> List<Crossing> {
     pull = find_pull(tight, may_slide) else continue
     for at in pull.slides {
       invariant is_faithful(tight, loose[..done + 1])
-      invariant tight.size <= done + 1
 
       slide(edit tight, at)
     }

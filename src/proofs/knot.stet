@@ -70,11 +70,7 @@ proof fn shape_always_fits(crossings: [Crossing], size: Int) {
   require 0 <= size <= crossings.size
   claim shape_fits(ending_of(crossings[..size]), crossings, size - 1)
 
-  if size > 0 {
-    shape_always_fits(crossings, size - 1)
-    prove ending_of(crossings[..size])
-      == extended(ending_of(crossings[..size - 1]), crossings[size - 1])
-  }
+  if size > 0 { shape_always_fits(crossings, size - 1) }
 }
 
 // What an ending says about all of the first `size` crossings.
@@ -89,10 +85,5 @@ proof fn twists_always_fit(crossings: [Crossing], size: Int) {
   require 0 <= size <= crossings.size
   claim twists_fit(ending_of(crossings[..size]), crossings, size)
 
-  if size > 0 {
-    twists_always_fit(crossings, size - 1)
-    shape_always_fits(crossings, size - 1)
-    prove ending_of(crossings[..size])
-      == extended(ending_of(crossings[..size - 1]), crossings[size - 1])
-  }
+  if size > 0 { twists_always_fit(crossings, size - 1) }
 }
