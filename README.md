@@ -25,20 +25,37 @@ A few hundred rows look best. Nothing is ever smoothed away, so 100,000 rows of 
 500 MB of memory and a file of 240 MB.
 
 ## What's proved, and what's tested
-Proved, for any rows of numbers:
-- At every crossing, a dog that wasn't ahead of another in one row is ahead of it in the next. If one
-  of them changed more, it's the one on top.
-- A dog that's behind another in one row and ahead in the next always gets a crossing.
+Proved, for any rows of numbers, about the braid and the knot that every window and chronicle is made
+from:
+- A dog gets a crossing in just those rows where it's ahead of another that it was behind when they
+  last differed, and it gets exactly one. So touching is no crossing, and passing by way of a tie is one.
+- The dog that changed more is on top, or after equal changes the one that was chosen first.
+- The crossings are in the rows' order. In the braid and in the rose, each is between the two dogs
+  that it names, which are side by side there, and together they lead from the first row's order to
+  the last's.
 - The rose's braid has exactly the tangle of the full one. (They have the same twist and Burau
   matrix, which is known to settle that for three strands.) Each of its crossings is one of the full
   braid's, with the same dogs, row and top dog, and none is used twice.
+- Tightening always ends, and leaves no slack: however you slide a leash past the other two's
+  crossings, none comes next to one that undoes it. That needn't be the shortest braid (see NOTES.md).
 
-Checked on every run: each move that tightens the braid is a legal one.
+Proved about the command:
+- It saves no file but `--out`, and saves that only after its check has said that it isn't the CSV.
+  The check itself is only tested.
+- It uses no clock, and no randomness but the seed's.
 
-Only tested:
-- Ties: touching is no crossing, and passing by way of a tie is exactly one.
-- That a crossing's place among the three leashes fits the dogs that it names.
-- That no slack is left in the rose, for every braid of eight crossings and thousands of longer ones.
-- Reading the CSV, its numbers and its dates, and that `--out` spares the file.
-- All of the drawing. Tests read the SVG back to check the shared scale, which leash is on top and
-  the rose's dates, and check that the curves cross only where the data does.
+Checked on every run: each move that tightens the braid is a legal one. That the program never stops
+on that check, or on any other of its own, is only tested.
+
+The proofs begin after the CSV has been read, and end before anything is drawn or put in words. These
+are only tested:
+- Reading the CSV: its numbers in each notation, missing values, the line of a mistake, and sorting
+  by date.
+- All of the drawing, and the chronicle's words. Tests read the SVG back to check both scale bars,
+  which leash is on top, each pane's colour, the carved dates, and that each petal has the date of the
+  crossing beside it. Others check that the curves cross only where the data does.
+- That `--out` spares the CSV, whether it's named, linked, redirected or piped in whole, and that a
+  run that fails or is killed leaves no half-written file.
+
+`--out` can't recognise a CSV that was changed on its way in, as in `sort bills.csv | leashes - -o
+bills.csv`, and nothing stops the shell's own `>` or `>>` from writing to it.
