@@ -157,3 +157,12 @@ test "so it does in a crowded rose of all three dogs" {
   rows = List.filled_by(600, _ => (rng.below(100), rng.below(100), rng.below(100)))
   expect check_petals(rows_of(rows)) > 150
 }
+
+// The first of three crossings is at nine o'clock, where time climbs as it does in the braid.
+test "a leash that passes over to the right in the braid does so in the rose" {
+  window = window_of(rows_of([(10, 50, 140), (90, 55, 140), (85, 130, 140), (135, 100, 140)]))
+  top = window.by_id("knot").children[3].children[1].strap() else panic("a tooltip has its leash")
+  (from, to) = (top.line[0], top.line[top.line.size - 1])
+  expect top.dog == :first and from.x < 0.0 and to.y < from.y
+  expect to.x > from.x
+}
