@@ -243,3 +243,92 @@ test "two level leashes are striped, and a third can still pass over both" {
   painted = window.by_id("braid").children.map(child => copy child.get("class"))
   expect painted == ["second", "first", "stripes", "third"]
 }
+
+// A point on a leash. Of two that meet, the one with the higher layer was painted later.
+data Mark { point: Point, layer: Int }
+
+// Each dog's leash, with a mark at each of the same moments.
+type Trails = [List<Mark>; 3]
+
+fn trails_in_braid(window: Element) -> Trails {
+  var trails: Trails = [[], [], []]
+  for layer, strap in window.by_id("braid").children.filter_map(child => child.strap()) {
+    edit trail = trails[Int(strap.dog)]
+    for point in strap.line {
+      if point.y < (trail.last()?.point.y else F64.infinity()) { trail.push(Mark { point, layer }) }
+    }
+  }
+
+  trails
+}
+
+fn trails_in_rose(window: Element) -> Trails {
+  var trails: Trails = [[], [], []]
+  for layer, part in window.by_id("knot").children {
+    strap = part.strap() else part.children[1].strap() else panic("a tooltip has its leash")
+    edit trail = trails[Int(strap.dog)]
+    if trail.is_empty() { trail = strap.line.map(point => Mark { point, layer }) }
+    from = trail.find_where(mark => mark.point == strap.line[0]) else panic("it's on its leash")
+    for edit mark in trail[from..from + strap.line.size] { mark.layer = layer }
+  }
+
+  trails
+}
+
+// How far right a leash is at this moment, for someone who walks along with the three.
+fn rightness(trails: Trails, dog: Int, moment: Int) -> F64 {
+  ahead_x = trails.sum(trail => trail[moment].point.x - trail[moment - 1].point.x)
+  ahead_y = trails.sum(trail => trail[moment].point.y - trail[moment - 1].point.y)
+  point = trails[dog][moment].point
+  ahead_x * point.y - ahead_y * point.x
+}
+
+// The dogs from left to right at the start, and the twist and Burau matrix of what they then do.
+// The matrix wraps, since a long braid's is huge.
+data DrawnTangle { start: List<Int>, twist: Int = 0, columns: [[Int; 2]; 2] = [[1, 0], [0, 1]] }
+
+fn DrawnTangle.cross(edit self, lane: Int, is_left_on_top: Bool) {
+  twist = if is_left_on_top { 1 } else { -1 }
+  @twist += twist
+  factor = if lane == 0 { twist } else { -twist }
+  for row in 0..2 {
+    @columns[1 - lane][row] = @columns[1 - lane][row] +% factor *% @columns[lane][row]
+  }
+}
+
+fn tangle_in(trails: Trails) -> DrawnTangle {
+  moments = trails[0].size
+  var order: List<Int> = [0, 1, 2]
+
+  // Leashes that start level stand as they first part.
+  for moment in reverse 1..moments { order.sort_by(dog => rightness(trails, dog, moment)) }
+
+  var tangle = DrawnTangle { start: order }
+  for moment in 1..moments {
+    for lane in [0, 1, 0] {
+      (left, right) = (order[lane], order[lane + 1])
+      if rightness(trails, left, moment) > rightness(trails, right, moment) {
+        tangle.cross(lane, trails[left][moment].layer > trails[right][moment].layer)
+        order.swap(lane, lane + 1)
+      }
+    }
+  }
+
+  tangle
+}
+
+fn check_tangle(rows: [Values]) {
+  window = window_of(rows)
+  expect tangle_in(trails_in_rose(window)) == tangle_in(trails_in_braid(window))
+}
+
+test "the rose as it's drawn has the tangle of the braid as it's drawn" (race: Race) {
+  check_tangle(race.rows())
+}
+
+test "so it does in a crowded rose" {
+  var rng = random.new(1)
+  check_tangle(
+    examples.rows_of(List.filled_by(300, _ => (rng.below(9), rng.below(9), rng.below(9))))
+  )
+}
