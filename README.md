@@ -17,9 +17,10 @@ If you name no columns, it takes the first three that hold numbers. `--help` has
 - **The panes** on the right have the leader's colour (ruby, sapphire or emerald), and each lasts as
   long as that lead does. Those on the left show who is last (amber, amethyst or citrine).
 - **The dogs** are in their finishing order, above their last values.
-- **The rose** is the braid pulled tight and bent into a ring, clockwise from the clasp. Each
-  crossing's date is in the petal beside it. Pulling can slide one crossing past another, so a few
-  dates may be out of order. Only 95 dates fit, but you can hover over any crossing for its own.
+- **The rose** is the braid pulled tight and bent into a ring, clockwise from the clasp, with the
+  leader on the inside. Each crossing's date is in the petal beside it. Pulling can slide one crossing
+  past another, so a few dates may be out of order. Only 95 dates fit, but you can hover over any
+  crossing for its own.
 
 A few hundred rows look best. Nothing is ever smoothed away, so 100,000 rows of noise take 3 seconds,
 500 MB of memory and a file of 240 MB.
@@ -53,7 +54,8 @@ are only tested:
   by date.
 - All of the drawing, and the chronicle's words. Tests read the SVG back to check both scale bars,
   which leash is on top, each pane's colour, the carved dates, and that each petal has the date of the
-  crossing beside it. Others check that the curves cross only where the data does.
+  crossing beside it. They also follow the painted leashes, to check that the rose shows the braid's
+  tangle. Others check that the curves cross only where the data does.
 - That `--out` spares the CSV, whether it's named, linked, redirected or piped in whole, and that a
   run that fails or is killed leaves no half-written file.
 

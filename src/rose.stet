@@ -1,7 +1,9 @@
 // The rose window: the knot bent into a ring, with its dates in the petals.
 //
 // The ring is divided into equal *slots*, clockwise from the bottom. Slot 0 holds the clasp where
-// the leashes begin and end, and slot n holds the nth crossing. The leader runs outermost.
+// the leashes begin and end, and slot n holds the nth crossing. The leader runs on the right, as
+// it does in the braid, and going clockwise that's the inside. Outside, the ring would be the
+// braid's mirror image, which is another tangle.
 import markup
 import math { tau }
 import ./braid { Crossing, Dog, Lane, Order }
@@ -40,7 +42,8 @@ fn Ring.slots(self) -> Int { @orders.size }
 fn Ring.detail(self) -> Int { max(2, 180.ceil_div(@slots())) }
 
 fn track_radius(order: Order, dog: Dog) -> F64 {
-  inner_track + track_gap * F64(order.dogs().find(dog) else panic("every dog has a place"))
+  place = order.dogs().find(dog) else panic("every dog has a place")
+  inner_track + track_gap * F64(2 - place)
 }
 
 fn Ring.radius(self, dog: Dog, sample: Int) -> F64 {
@@ -71,7 +74,7 @@ fn Ring.strand(self, dog: Dog, from: Int, to: Int) -> Text {
 // The edge that whichever dog is in this place makes, between two slots.
 fn Ring.edge(self, place: Int, from: Int, to: Int) -> List<Text> {
   @samples(2 * from, 2 * to).map(sample => {
-    radii = Dog.all.map(dog => @radius(dog, sample)).sorted_by(radius => radius)
+    radii = Dog.all.map(dog => @radius(dog, sample)).sorted_by(radius => -radius)
     @point_at(radii[place], sample)
   })
 }

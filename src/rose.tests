@@ -27,7 +27,7 @@ test "each of the knot's crossings has its date in a petal" (race: Race) {
     == walk.knot.crossings.map(crossing => "day {crossing.event.row}")
 }
 
-test "in each slot the passer moves outward past its rival, and the top dog is drawn again" (
+test "in each slot the passer moves inward past its rival, and the top dog is drawn again" (
   race: Race,
 ) {
   walk = Walk(sheet_of(race.rows()))
@@ -35,8 +35,8 @@ test "in each slot the passer moves outward past its rival, and the top dog is d
   for index, crossing in walk.knot.crossings {
     event = crossing.event
     (before, after) = ((2 * index + 1) * ring.detail(), (2 * index + 3) * ring.detail())
-    expect ring.radius(event.passed, before) - ring.radius(event.passer, before) == track_gap
-    expect ring.radius(event.passer, after) - ring.radius(event.passed, after) == track_gap
+    expect ring.radius(event.passer, before) - ring.radius(event.passed, before) == track_gap
+    expect ring.radius(event.passed, after) - ring.radius(event.passer, after) == track_gap
   }
 
   drawn = html.tokens(ring.leashes(walk).text()).filter_map(token => {
@@ -68,8 +68,8 @@ test "each pane has the colour of the dog that runs outermost, or innermost, the
     placed =
       straps.map(strap => (Int(strap.dog), strap.line[at])).sorted_by(one => radius_of(one.1))
     for (inner, outer, colour) in [
-      (placed[0].1, placed[1].1, trailing_colours[placed[0].0]),
-      (placed[1].1, placed[2].1, leading_colours[placed[2].0]),
+      (placed[0].1, placed[1].1, leading_colours[placed[0].0]),
+      (placed[1].1, placed[2].1, trailing_colours[placed[2].0]),
     ] {
       if radius_of(outer) - radius_of(inner) < 5.0 { continue }
       between = Point { x: (inner.x + outer.x) / 2.0, y: (inner.y + outer.y) / 2.0 }
@@ -99,8 +99,8 @@ fn bridges_in(window: Element) -> List<Bridge> {
     expect leashes[Int(top.dog)][from..to + 1] == top.line
 
     passes = [(0, 1), (0, 2), (1, 0), (1, 2), (2, 0), (2, 1)].filter(((dog, other)) => {
-      radius_of(leashes[dog][from]) < radius_of(leashes[other][from])
-        and radius_of(leashes[dog][to]) > radius_of(leashes[other][to])
+      radius_of(leashes[dog][from]) > radius_of(leashes[other][from])
+        and radius_of(leashes[dog][to]) < radius_of(leashes[other][to])
     })
 
     [(passer, passed)] = passes else panic("{words}: not exactly one pair crosses here")
