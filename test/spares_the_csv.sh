@@ -25,6 +25,7 @@ for out in bills.csv soft.csv hard.csv; do
   refuses '"$PROGRAM" /dev/stdin -o '$out' < bills.csv'
   refuses 'cat bills.csv | "$PROGRAM" - -o '$out
   refuses 'cat bills.csv | "$PROGRAM" /dev/stdin -o '$out
+  refuses 'head -20 bills.csv | "$PROGRAM" - -o '$out
   refuses '{ read -r first_line; "$PROGRAM" - -o '$out'; } < bills.csv'
 done
 
