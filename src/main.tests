@@ -1,5 +1,7 @@
 // These tests run the real main on a simulated machine.
-import server/scenarios { CommandResult, check_all_or_nothing, read_file, run_command, write_file }
+import server/scenarios {
+  CommandResult, check_all_or_nothing, read_file, read_file_bytes, run_command, write_file,
+}
 
 const bills = """
   Month,Gas,Power,Water
@@ -84,6 +86,22 @@ test "--out spares a CSV that comes by standard input, and replaces any other fi
     write_file("story", each("", "short", bills.replace("90", "91"), "{bills} and more"))
     expect run_command("- -o story --show chronicle", input: bills) == CommandResult {}
     expect read_file("story") == bills_chronicle
+  })
+}
+
+// What a pipe is fed from can be anything at all, such as a CSV that's longer, or compressed.
+test "a run that reads a pipe destroys no file that it couldn't have made" (
+  before: List<u8>,
+  has_bills: Bool,
+  after: List<u8>,
+) with scenarios {
+  source = concat([before, if has_bills { bills } else { "" }, after])
+  if source.is_empty() { return }
+  with_tool(() => {
+    write_file("source", source)
+    outcome = run_command("- -o source --show chronicle", input: bills)
+    expect read_file_bytes("source") == source
+    expect outcome.exit_code == 1
   })
 }
 
