@@ -56,8 +56,7 @@ are only tested:
   which leash is on top, each pane's colour, the carved dates, and that each petal has the date of the
   crossing beside it. They also follow the painted leashes, to check that the rose shows the braid's
   tangle. Others check that the curves cross only where the data does.
-- That `--out` spares the CSV, whether it's named, linked, redirected or piped in whole, and that a
-  run that fails or is killed leaves no half-written file.
+- That `--out` spares the CSV, whether it's named, linked, redirected or piped in, and that a run
+  that fails or is killed leaves no half-written file.
 
-`--out` can't recognise a CSV that was changed on its way in, as in `sort bills.csv | leashes - -o
-bills.csv`, and nothing stops the shell's own `>` or `>>` from writing to it.
+Nothing stops the shell's own `>` or `>>` from writing to the CSV.

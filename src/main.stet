@@ -3,7 +3,7 @@ import io
 import system
 import ./sample { sample_csv }
 import ./sheet { Choice, Sheet, read_sheet }
-import ./walk { Walk }
+import ./walk { Walk, chronicle_ending }
 import ./window { draw_window }
 
 // A window depends on no clock and no chance, apart from the seed.
@@ -47,35 +47,47 @@ type Failure { message: Text }
 
 fn say(message: Str) { io.print_error("leashes: {system.unquoted_line(message)}") }
 
-// Which file the input is, if that can be told. Standard input can only say before it's read.
+// The file that the input is, or none for a pipe. Standard input can only say before it's read.
 fn identify(input: cli.FileOrDash) -> io.Stat? {
-  if input.path() is some(path) { return io.stat(path) }
-  if Stdin.stat_file() is :ok(stat) { stat } else { none }
-}
-
-// A pipe doesn't say where its bytes came from, so then the file is known by what it holds. Only
-// its end is compared, since the shell may have skipped a title.
-fn would_overwrite(out: Path, source: io.Stat?, csv: [u8]) -> Bool {
-  target = io.stat(out) else return false
-  if source is some(stat) {
-    if stat.is_same_file(target) { return true }
-    if stat.kind == :file { return false }
+  stat = if input.path() is some(path) {
+    try io.stat(path)
+  } else {
+    :ok(redirected) = Stdin.stat_file() else return none
+    redirected
   }
 
-  if target.kind != :file or csv.is_empty() or target.size < csv.size { return false }
-  io.open(out).read_exact(target.size - csv.size, csv.size) is some(ending) and ending == csv
+  if stat.kind == :file { stat } else { none }
 }
 
-// Fails if saving the output would destroy what was read.
+fn is_window_or_chronicle(path: Path, size: Int) -> Bool {
+  file = io.open(path)
+  holds_at(file, 0, "<svg ") or holds_at(file, size - chronicle_ending.size, chronicle_ending)
+}
+
+fn holds_at(file: io.File, at: Int, text: Str) -> Bool {
+  at >= 0 and file.read_exact(at, text.size) is some(found) and found == text.bytes
+}
+
+// Any file may be feeding a pipe, through a filter that leaves nothing to know it by. So then only
+// an earlier output is safe to replace.
+fn may_be_input(out: Path, source: io.Stat?) -> Bool {
+  target = io.stat(out) else return false
+  if source is some(stat) { return stat.is_same_file(target) }
+  target.kind == :file and target.size > 0 and not is_window_or_chronicle(out, target.size)
+}
+
+// Fails if saving the output could destroy what was read.
 fn read_csv(options: Options) -> Text {
   file = options.file else return sample_csv(options.seed)
   source = identify(file)
-  bytes = io.reader_or_stdin(file.path()).read_all()
-  if options.out is some(out) and would_overwrite(out.path(), source, bytes) {
-    fail Failure { message: "--out would overwrite the CSV" }
+  text = io.reader_or_stdin(file.path()).read_all().into_text()
+    else fail Failure { message: "the file isn't UTF-8. Save it as \"CSV UTF-8\"" }
+  if options.out is some(out) and may_be_input(out.path(), source) {
+    if source is not none { fail Failure { message: "--out would overwrite the CSV" } }
+    fail Failure { message: "--out may be the CSV that was piped in. Choose another name" }
   }
 
-  bytes.into_text() else fail Failure { message: "the file isn't UTF-8. Save it as \"CSV UTF-8\"" }
+  text
 }
 
 fn load_sheet(text: Str, options: Options) -> Sheet {
@@ -98,7 +110,7 @@ fn run(options: Options) {
   claim before io.save_or_print(saved, _) {
     saved == options.out?.path()
       and if options.file is not none and saved is some(out) {
-        would_overwrite(out: out) returned false
+        may_be_input(out: out) returned false
       }
   }
 

@@ -73,19 +73,26 @@ test "--out saves, but never over the CSV" with scenarios {
   })
 }
 
-test "--out spares a CSV that comes by standard input, and replaces any other file" with scenarios {
+test "--out spares a CSV that may feed a pipe, and replaces an earlier output" with scenarios {
   with_tool(() => {
-    refusal = CommandResult { exit_code: 1, stderr: "leashes: --out would overwrite the CSV\n" }
-    expect run_command("- -o bills.csv", input: bills) == refusal
-    expect read_file("bills.csv") == bills
+    source =
+      each(bills, "Our bills\n{bills}", "short", bills.replace("90", "91"), "{bills} and more")
+    write_file("source", source)
+    expect run_command("- -o source", input: bills) == CommandResult {
+      exit_code: 1,
+      stderr: "leashes: --out may be the CSV that was piped in. Choose another name\n",
+    }
 
-    write_file("titled.csv", "Our bills\n{bills}")
-    expect run_command("- -o titled.csv", input: bills) == refusal
-    expect read_file("titled.csv") == "Our bills\n{bills}"
+    expect read_file("source") == source
 
-    write_file("story", each("", "short", bills.replace("90", "91"), "{bills} and more"))
-    expect run_command("- -o story --show chronicle", input: bills) == CommandResult {}
-    expect read_file("story") == bills_chronicle
+    for earlier in ["", run_command("bills.csv").stdout, run_command("--show chronicle").stdout] {
+      write_file("story", earlier)
+      expect run_command("- -o story --show chronicle", input: bills) == CommandResult {}
+      expect read_file("story") == bills_chronicle
+    }
+
+    expect run_command("- -o new --show chronicle", input: bills) == CommandResult {}
+    expect read_file("new") == bills_chronicle
   })
 }
 

@@ -22,6 +22,8 @@ pub fn Walk.describe(self, event: Overtaking) -> Text {
   "{@sheet.dates[event.row]}: {passer} overtakes {passed}, passing {way}"
 }
 
+pub const chronicle_ending = " left in the rose (*)\n"
+
 // Lists every crossing in order, and stars those that are left in the knot.
 pub fn Walk.chronicle(self) -> Text {
   lasting = Set.of(@knot.crossings.map(crossing => crossing.event))
@@ -32,5 +34,5 @@ pub fn Walk.chronicle(self) -> Text {
   }
 
   total = @braid.crossings.size.with_noun("crossing", "crossings")
-  text + "{total}, {@knot.crossings.size.with_commas()} left in the rose (*)\n"
+  text + "{total}, {@knot.crossings.size.with_commas()}{chronicle_ending}"
 }

@@ -10,7 +10,7 @@ refuses() {
   ln bills.csv hard.csv
   status=0
   sh -c "$1" 2> message || status=$?
-  if [ $status != 1 ] || [ "$(cat message)" != "leashes: --out would overwrite the CSV" ] ||
+  if [ $status != 1 ] || [ "$(cat message)" != "leashes: $message" ] ||
     ! cmp -s bills.csv original.csv; then
     echo "$1: exited with $status, and said: $(cat message)"
     exit 1
@@ -18,14 +18,19 @@ refuses() {
 }
 
 for out in bills.csv soft.csv hard.csv; do
+  message='--out would overwrite the CSV'
   refuses '"$PROGRAM" bills.csv -o '$out
   refuses '"$PROGRAM" soft.csv -o '$out
   refuses '"$PROGRAM" - -o '$out' < bills.csv'
-  refuses '"$PROGRAM" - -o '$out' <> bills.csv'
   refuses '"$PROGRAM" /dev/stdin -o '$out' < bills.csv'
+
+  message='--out may be the CSV that was piped in. Choose another name'
   refuses 'cat bills.csv | "$PROGRAM" - -o '$out
   refuses 'cat bills.csv | "$PROGRAM" /dev/stdin -o '$out
   refuses 'head -20 bills.csv | "$PROGRAM" - -o '$out
+
+  # An input that's open for writing, or partly read, looks like a pipe too.
+  refuses '"$PROGRAM" - -o '$out' <> bills.csv'
   refuses '{ read -r first_line; "$PROGRAM" - -o '$out'; } < bills.csv'
 done
 
