@@ -253,3 +253,8 @@ test "with semicolons, the point is the decimal mark until a chosen cell has a c
   expect reading("t;a;b;c\n1;1.200;2;3\n2;4;5;6,5") == "a b c | 1: 1,200 2 3 | 2: 4 5 6.5"
   expect reading("t;a;b;c\n1;1.5;2;3\n2;4;5;6,5") == "line 2: \"1.5\" under a isn't a number"
 }
+
+test "a German 1.200 isn't taken for 1.2" {
+  expect reading("Monat;Miete;Gas;Strom\n2025-01;1.200;900;300\n2025-02;950;900;300")
+    != "Miete Gas Strom | 2025-01: 1.2 900 300 | 2025-02: 950 900 300"
+}
