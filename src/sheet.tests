@@ -258,3 +258,29 @@ test "a German 1.200 isn't taken for 1.2" {
   expect reading("Monat;Miete;Gas;Strom\n2025-01;1.200;900;300\n2025-02;950;900;300")
     != "Miete Gas Strom | 2025-01: 1.2 900 300 | 2025-02: 950 900 300"
 }
+
+// A number with up to three decimal places, which can look like thousands.
+data Measure { digits: Digits, places: Places, is_grouped: Bool }
+type Digits = Int where 0 <= it <= 2500
+type Places = Int where 0 <= it <= 3
+
+fn Measure.thousandths(self) -> Int { @digits * 10.pow(3 - @places) }
+
+fn Measure.written(self, mark: DecimalMark) -> Text {
+  (point, between) = if mark == :point { (".", ",") } else { (",", ".") }
+  unit = 10.pow(@places)
+  whole = (@digits / unit).with_commas().replace(",", if @is_grouped { between } else { "" })
+  if @places == 0 { whole } else { "{whole}{point}{(@digits % unit).zero_pad(@places)}" }
+}
+
+test "whichever mark a file uses, its numbers are read as they were meant, or refused" (
+  one: Measure,
+  other: Measure,
+  mark: DecimalMark,
+) {
+  text =
+    "a;b;c\n{one.written(mark)};0;0\n0;0;{other.written(mark)}".replace(";", each(";", "\t", "|"))
+  sheet = read_sheet(text, Choice { columns: ["a", "b", "c"] }) catch _ { return }
+  expect sheet.value(0, :first).in_units(-3).to_int() == one.thousandths()
+  expect sheet.value(1, :third).in_units(-3).to_int() == other.thousandths()
+}
