@@ -22,7 +22,9 @@
 - Numbers are compared exactly, as written. They may have a currency or percent sign, thousands in
   threes, an accountant's brackets, or an exponent up to ±324.
 - Cells may be separated by commas, semicolons, tabs or bars. With semicolons, a comma in any chosen
-  cell makes the comma the decimal mark. Otherwise it's the point.
+  cell makes the comma the decimal mark. Otherwise it's the point. `--decimal` overrides both. Without
+  it, a file that isn't separated by commas is refused if its chosen cells all fit either mark and would
+  differ, as with 1.200 among whole numbers.
 - A row in which a chosen cell is blank, NA, N/A, NaN or null is left out, and standard error says so.
   Two whole rows are needed.
 - Without `--date`, the dates come from a column named like a time (Date, Year, Month and so on), or

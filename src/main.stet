@@ -1,6 +1,7 @@
 import cli
 import io
 import system
+import ./number { DecimalMark }
 import ./sample { sample_csv }
 import ./sheet { Choice, Sheet, read_sheet }
 import ./walk { Walk, chronicle_ending }
@@ -29,6 +30,7 @@ data Options {
   columns: List<Text>,  // three of its columns (the first three of numbers, if none are named)
   date: Text?,  // the column that holds the dates
   newest_first: Bool,  // the file starts with its latest row (ISO dates don't need this)
+  decimal: DecimalMark?,  // the file's decimal mark, if its numbers don't show it
   title: Text = "The Window of Three Leashes",  // the words carved below the window
   seed: Int = 0,  // chooses the sample and the breeds
   show: Product = :window,  // what to make
@@ -38,7 +40,12 @@ data Options {
     show != :sample or file is none, "--show sample takes no file"
 
 Options is cli.Cli {
-  file as "FILE", columns as "COLUMN", date as "--date COLUMN", show as "--show", out as "-o --out"
+  file as "FILE",
+  columns as "COLUMN",
+  date as "--date COLUMN",
+  decimal as "--decimal",
+  show as "--show",
+  out as "-o --out"
 }
 
 type Product = window | chronicle | sample
@@ -95,6 +102,7 @@ fn load_sheet(text: Str, options: Options) -> Sheet {
     columns: options.columns,
     date: options.date,
     is_newest_first: options.newest_first,
+    mark: options.decimal,
   }
 
   sheet = read_sheet(text, choice) catch problem { fail Failure { message: problem.message() } }

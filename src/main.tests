@@ -50,6 +50,17 @@ test "rows that are left out are reported" with scenarios {
   })
 }
 
+test "--decimal says what 1.200 means" with scenarios {
+  with_tool(() => {
+    input = "a;b;c\n1.200;900;0\n950;900;0"
+    expect run_command("- --show chronicle", input: input).exit_code == 1
+    expect run_command("- --show chronicle --decimal comma", input: input).stdout
+      .starts_with("0 crossings")
+    expect run_command("- --show chronicle --decimal point", input: input).stdout
+      .starts_with("* row 2: a overtakes b")
+  })
+}
+
 test "bad input exits with 1, and a bad command line with 2" with scenarios {
   with_tool(() => {
     expect run_command("lost.csv")

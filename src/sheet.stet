@@ -21,8 +21,12 @@ pub fn Sheet.value(self, row: Int, dog: Dog) -> Number {
 }
 
 // With no columns, the first three that hold numbers are used.
-pub data Choice { columns: List<Text> = [], date: Text? = none, is_newest_first: Bool = false }
-  where columns.size == 0 or columns.size == 3
+pub data Choice {
+  columns: List<Text> = [],
+  date: Text? = none,
+  is_newest_first: Bool = false,
+  mark: DecimalMark? = none,
+} where columns.size == 0 or columns.size == 3
 
 pub type Problem =
   | bad_csv(csv.ParseError)
@@ -31,6 +35,7 @@ pub type Problem =
   | too_few_columns
   | too_few_rows
   | not_a_number(line: Int, column: Text, cell: Text)
+  | unclear_mark(line: Int, column: Text, cell: Text)
 
 pub fn Problem.message(self) -> Text {
   match self {
@@ -41,13 +46,20 @@ pub fn Problem.message(self) -> Text {
     :too_few_columns => "three columns of numbers are needed, under a row of names"
     :too_few_rows => "a walk needs at least two rows with all three values"
     :not_a_number(line, column, cell) => "line {line}: \"{cell}\" under {column} isn't a number"
+    :unclear_mark(line, column, cell) => "line {line}: \"{cell}\" under {column} can be read in two ways. Add --decimal point or --decimal comma"
   }
 }
 
 data Record { line: Int, cells: List<Text> }
-data Grid { header: List<Text>, records: List<Record>, may_use_decimal_comma: Bool }
 
-fn read_grid(text: Str) -> Grid {
+data Grid {
+  header: List<Text>,
+  records: List<Record>,
+  separator: csv.Separator,
+  mark: DecimalMark?,
+}
+
+fn read_grid(text: Str, mark: DecimalMark?) -> Grid {
   separator = csv.guess_separator(text)
   repaired =
     csv.repair(text, separator, csv.Leniency { trim_around_quotes: true, allow_lone_cr: true })
@@ -60,7 +72,7 @@ fn read_grid(text: Str) -> Grid {
   }
 
   header = reader.names.map(name => copy unicode.trim(name))
-  Grid { header, records, may_use_decimal_comma: separator == ';' }
+  Grid { header, records, separator, mark }
 }
 
 fn is_missing(cell: Str) -> Bool {
@@ -68,9 +80,30 @@ fn is_missing(cell: Str) -> Bool {
 }
 
 fn Grid.decimal_mark(self, columns: [Int]) -> DecimalMark {
-  has_comma = @may_use_decimal_comma
+  if @mark is some(mark) { return mark }
+  has_comma = @separator == ';'
     and @records.any(record => columns.any(column => record.cells[column].has(',')))
   if has_comma { :comma } else { :point }
+}
+
+// Unless commas separate the cells, 1.200 and 1,200 may each be above a thousand or below two.
+// Fails if there's such a cell, and no other that shows which mark is meant.
+fn Grid.check_mark_is_clear(self, columns: [Int]) {
+  if @mark is not none or @separator == ',' { return }
+  var doubt: Problem? = none
+  for record in @records {
+    for column in columns {
+      cell = record.cells[column]
+      if is_missing(cell) { continue }
+      with_point = read_number(cell, :point) else return
+      with_comma = read_number(cell, :comma) else return
+      if doubt is none and with_point != with_comma {
+        doubt = Problem.unclear_mark(record.line, @header[column], cell)
+      }
+    }
+  }
+
+  if doubt is some(problem) { fail problem }
 }
 
 // Most of the cells decide, so that one typing mistake is reported and doesn't disqualify a column.
@@ -183,7 +216,7 @@ fn put_oldest_first(edit entries: List<Entry>, is_newest_first: Bool) {
 }
 
 pub fn read_sheet(text: Str, choice: Choice) -> Sheet {
-  grid = read_grid(text) catch error { fail Problem.bad_csv(error) }
+  grid = read_grid(text, choice.mark) catch error { fail Problem.bad_csv(error) }
   if grid.records.size < 2 { fail Problem.too_few_rows }
   named = grid.named_columns(choice.columns)
   date_column = if choice.date is some(name) {
@@ -193,6 +226,7 @@ pub fn read_sheet(text: Str, choice: Choice) -> Sheet {
   }
 
   columns = if named.is_empty() { grid.guess_value_columns(date_column) } else { named }
+  grid.check_mark_is_clear(columns)
   mark = grid.decimal_mark(columns)
 
   var entries = List<Entry>(), incomplete_lines = List<Int>(), exponent = 0

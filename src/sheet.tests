@@ -249,14 +249,23 @@ test "a mistake's line counts blank lines, and the lines inside a quoted cell" {
 }
 
 test "with semicolons, the point is the decimal mark until a chosen cell has a comma" {
-  expect reading("t;a;b;c\n1,5;1.200;2;3\n2;4;5;6") == "a b c | 1,5: 1.2 2 3 | 2: 4 5 6"
+  expect reading("t;a;b;c\n1,5;1.200;2;3\n2;4;5;6.5") == "a b c | 1,5: 1.2 2 3 | 2: 4 5 6.5"
   expect reading("t;a;b;c\n1;1.200;2;3\n2;4;5;6,5") == "a b c | 1: 1,200 2 3 | 2: 4 5 6.5"
   expect reading("t;a;b;c\n1;1.5;2;3\n2;4;5;6,5") == "line 2: \"1.5\" under a isn't a number"
 }
 
 test "a German 1.200 isn't taken for 1.2" {
-  expect reading("Monat;Miete;Gas;Strom\n2025-01;1.200;900;300\n2025-02;950;900;300")
-    != "Miete Gas Strom | 2025-01: 1.2 900 300 | 2025-02: 950 900 300"
+  text = "Monat;Miete;Gas;Strom\n2025-01;1.200;900;300\n2025-02;950;900;300"
+  expect reading(text)
+    == "line 2: \"1.200\" under Miete can be read in two ways. Add --decimal point or --decimal comma"
+  expect reading(text, Choice { mark: :comma })
+    == "Miete Gas Strom | 2025-01: 1,200 900 300 | 2025-02: 950 900 300"
+}
+
+test "between commas, the point is the decimal mark unless the other is asked for" {
+  text = "a,b,c\n1.200,\"1,200\",3\n4,5,6"
+  expect reading(text) == "a b c | row 1: 1.2 1,200 3 | row 2: 4 5 6"
+  expect reading(text, Choice { mark: :comma }) == "a b c | row 1: 1,200 1.2 3 | row 2: 4 5 6"
 }
 
 // A number with up to three decimal places, which can look like thousands.
@@ -273,14 +282,15 @@ fn Measure.written(self, mark: DecimalMark) -> Text {
   if @places == 0 { whole } else { "{whole}{point}{(@digits % unit).zero_pad(@places)}" }
 }
 
-test "whichever mark a file uses, its numbers are read as they were meant, or refused" (
+test "whichever mark a file uses, its numbers are read as they were meant, or refused until it's named" (
   one: Measure,
   other: Measure,
   mark: DecimalMark,
 ) {
   text =
     "a;b;c\n{one.written(mark)};0;0\n0;0;{other.written(mark)}".replace(";", each(";", "\t", "|"))
-  sheet = read_sheet(text, Choice { columns: ["a", "b", "c"] }) catch _ { return }
+  choice = Choice { columns: ["a", "b", "c"] }
+  sheet = read_sheet(text, choice) catch _ { read_sheet(text, Choice { ..choice, mark }) }
   expect sheet.value(0, :first).in_units(-3).to_int() == one.thousandths()
   expect sheet.value(1, :third).in_units(-3).to_int() == other.thousandths()
 }
