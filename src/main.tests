@@ -50,6 +50,22 @@ test "rows that are left out are reported" with scenarios {
   })
 }
 
+test "rows aren't put in a wrong order without a word" with scenarios {
+  with_tool(() => {
+    input = each(
+      // Newest first, with two readings a day.
+      "Date,a,b,c\n2025-01-02,7,5,9\n2025-01-02,6,5,9\n2025-01-01,3,5,9\n2025-01-01,8,5,9",
+      // Newest first, with a row that has no date.
+      "Date,a,b,c\n2025-02,7,5,9\n2025-01,1,5,9\nTotal,8,10,18",
+      // The clocks go back.
+      "Date,a,b,c\n2025-10-26 01:00,1,5,9\n2025-10-26 01:30,1,5,9\n2025-10-26 01:00,7,5,9",
+      // Times of day, which look like years.
+      "Time,a,b,c\n2200,1,5,9\n2300,1,5,9\n0100,7,5,9",
+    )
+    expect run_command("- --show chronicle", input: input).stderr != ""
+  })
+}
+
 test "--decimal says what 1.200 means" with scenarios {
   with_tool(() => {
     input = "a;b;c\n1.200;900;0\n950;900;0"
