@@ -2,6 +2,7 @@
 import server/scenarios {
   CommandResult, check_all_or_nothing, read_file, read_file_bytes, run_command, write_file,
 }
+import time
 
 const bills = """
   Month,Gas,Power,Water
@@ -63,6 +64,46 @@ test "rows aren't put in a wrong order without a word" with scenarios {
       "Time,a,b,c\n2200,1,5,9\n2300,1,5,9\n0100,7,5,9",
     )
     expect run_command("- --show chronicle", input: input).stderr != ""
+  })
+}
+
+// What the date does from one reading to the next, as they were really taken.
+table Tick    | minutes: Int {
+  later       | 30
+  same        | 0
+  clocks_back | -30
+  undated     | 30
+}
+
+// The lines of a log, oldest first. Time is seen to pass at least once.
+fn log_of(readings: [(Tick, u8)]) -> List<Text> {
+  var lines: List<Text> = ["2025-10-26 00:00,0,99,199", "2025-10-26 00:30,255,99,199"]
+  var minutes = 30
+  for (tick, value) in readings {
+    minutes += tick.minutes
+    stamp = time.format(Moment.from_seconds(1_761_436_800 + 60 * minutes))[..16].replace("T", " ")
+    lines.push("{if tick == :undated { "" } else { stamp }},{value},99,199")
+  }
+
+  lines
+}
+
+fn chronicle_of(lines: [Text], options: Str = "") -> CommandResult {
+  run_command("- --show chronicle{options}", input: "Date,a,b,c\n{lines.join("\n")}")
+}
+
+test "a log is told in the order that it was taken, or else with a warning" (
+  readings: List<(Tick, u8)>,
+  is_newest_first: Bool,
+) with scenarios {
+  with_tool(() => {
+    log = log_of(readings)
+
+    // With a ~ before them they aren't dates, so nothing is sorted.
+    truth = chronicle_of(log.map(line => "~{line}")).stdout.replace("~", "")
+    lines = if is_newest_first { log.reversed() } else { log }
+    told = chronicle_of(lines)
+    expect told.exit_code == 0 and (told.stdout == truth or told.stderr != "")
   })
 }
 
