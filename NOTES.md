@@ -32,7 +32,9 @@
 - If every date is an ISO year, month, day or timestamp, the rows are sorted by it, to the nanosecond.
   A timestamp may leave out its seconds, its minutes or its offset, which is then UTC's. Otherwise the
   rows keep the file's order, or its reverse with `--newest-first`, as rows with equal dates do. Rows
-  are evenly spaced either way.
+  are evenly spaced either way. `--no-sort` turns the sorting off.
+- Standard error gives a warning, with a line, if sorting does anything but reverse a file of distinct
+  dates, or if only some of the dates are ISO ones (unless all are whole numbers).
 - Dogs that are level keep their places, and their leashes show as stripes. A crossing is dated by
   the first row in which the passer is ahead. Dogs that start level part without crossing.
 - The rose is tightened with the braid's ends held, so nothing slips away through its clasp.

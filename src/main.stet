@@ -29,7 +29,8 @@ data Options {
   file: cli.FileOrDash?,
   columns: List<Text>,  // three of its columns (the first three of numbers, if none are named)
   date: Text?,  // the column that holds the dates
-  newest_first: Bool,  // the file starts with its latest row (ISO dates don't need this)
+  newest_first: Bool,  // the file starts with its latest row (distinct ISO dates don't need this)
+  no_sort: Bool,  // don't sort the rows by their ISO dates
   decimal: DecimalMark?,  // the file's decimal mark, if its numbers don't show it
   title: Text = "The Window of Three Leashes",  // the words carved below the window
   seed: Int = 0,  // chooses the sample and the breeds
@@ -102,6 +103,7 @@ fn load_sheet(text: Str, options: Options) -> Sheet {
     columns: options.columns,
     date: options.date,
     is_newest_first: options.newest_first,
+    may_sort: not options.no_sort,
     mark: options.decimal,
   }
 
@@ -111,6 +113,7 @@ fn load_sheet(text: Str, options: Options) -> Sheet {
     say("left out {count} with a missing value, starting at line {line}")
   }
 
+  if sheet.doubt is some(doubt) { say(doubt.message()) }
   sheet
 }
 

@@ -53,17 +53,29 @@ test "rows that are left out are reported" with scenarios {
 
 test "rows aren't put in a wrong order without a word" with scenarios {
   with_tool(() => {
-    input = each(
+    sorted = "is out of order, so the rows were sorted by date. If that's wrong, see --newest-first and --no-sort"
+    (dates, warning) = each(
       // Newest first, with two readings a day.
-      "Date,a,b,c\n2025-01-02,7,5,9\n2025-01-02,6,5,9\n2025-01-01,3,5,9\n2025-01-01,8,5,9",
+      ("2025-01-02,2025-01-02,2025-01-01,2025-01-01", "line 4: \"2025-01-01\" {sorted}"),
       // Newest first, with a row that has no date.
-      "Date,a,b,c\n2025-02,7,5,9\n2025-01,1,5,9\nTotal,8,10,18",
+      ("2025-02,2025-01,Total", "line 4: \"Total\" isn't an ISO date, so no rows were sorted"),
       // The clocks go back.
-      "Date,a,b,c\n2025-10-26 01:00,1,5,9\n2025-10-26 01:30,1,5,9\n2025-10-26 01:00,7,5,9",
+      (
+        "2025-10-26 01:00,2025-10-26 01:30,2025-10-26 01:00",
+        "line 4: \"2025-10-26 01:00\" {sorted}",
+      ),
       // Times of day, which look like years.
-      "Time,a,b,c\n2200,1,5,9\n2300,1,5,9\n0100,7,5,9",
+      ("2200,2300,0100", "line 4: \"0100\" {sorted}"),
     )
-    expect run_command("- --show chronicle", input: input).stderr != ""
+    expect chronicle_of(dates.split(',').map(date => "{date},1,2,3")).stderr
+      == "leashes: {warning}\n"
+  })
+}
+
+test "dates that leave no doubt get no warning" with scenarios {
+  with_tool(() => {
+    dates = each("2024,2024,2025", "2025-03,2025-02,2025-01", "Mon,Tue,Wed", "999,1000,1001")
+    expect chronicle_of(dates.split(',').map(date => "{date},1,2,3")).stderr == ""
   })
 }
 
@@ -104,6 +116,10 @@ test "a log is told in the order that it was taken, or else with a warning" (
     lines = if is_newest_first { log.reversed() } else { log }
     told = chronicle_of(lines)
     expect told.exit_code == 0 and (told.stdout == truth or told.stderr != "")
+    expect chronicle_of(
+      lines,
+      if is_newest_first { " --no-sort --newest-first" } else { " --no-sort" },
+    ) == CommandResult { stdout: truth }
   })
 }
 

@@ -12,7 +12,18 @@ pub data Sheet {
   rows: List<Values>,
   exponent: Int,
   incomplete_lines: List<Int>,  // These were left out.
+  doubt: Doubt? = none,
 } where names.size == 3, rows.size >= 2, dates.size == rows.size
+
+// Why the rows may not be in the order that they happened.
+pub type Doubt = sorted(line: Int, date: Text) | unsorted(line: Int, date: Text)
+
+pub fn Doubt.message(self) -> Text {
+  match self {
+    :sorted(line, date) => "line {line}: \"{date}\" is out of order, so the rows were sorted by date. If that's wrong, see --newest-first and --no-sort"
+    :unsorted(line, date) => "line {line}: \"{date}\" isn't an ISO date, so no rows were sorted"
+  }
+}
 
 pub fn Sheet.name(self, dog: Dog) -> Str { @names[Int(dog)] }
 
@@ -25,6 +36,7 @@ pub data Choice {
   columns: List<Text> = [],
   date: Text? = none,
   is_newest_first: Bool = false,
+  may_sort: Bool = true,
   mark: DecimalMark? = none,
 } where columns.size == 0 or columns.size == 3
 
@@ -192,7 +204,7 @@ fn instant_of(date: Str) -> Instant? {
   (local.date.at(local.time).ms() - 1000 * (parsed.offset else 0), parsed.extra_nanos)
 }
 
-data Entry { date: Text, instant: Instant?, numbers: List<Number> }
+data Entry { line: Int, date: Text, instant: Instant?, numbers: List<Number> }
 
 // Returns none if a value is missing.
 fn Grid.numbers_in(self, record: Record, columns: [Int], mark: DecimalMark) -> List<Number>? {
@@ -208,11 +220,24 @@ fn Grid.numbers_in(self, record: Record, columns: [Int], mark: DecimalMark) -> L
   if numbers.size == columns.size { numbers } else { none }
 }
 
-fn put_oldest_first(edit entries: List<Entry>, is_newest_first: Bool) {
-  if is_newest_first { entries.reverse() }
-  if entries.all(entry => entry.instant is not none) {
-    entries.sort_by(entry => entry.instant else panic("every date was read"))
+fn Entry.time(self) -> Instant { @instant else panic("every date was read") }
+
+// Keeps the rows' order, or reverses it, if the dates plainly call for that. Anything else is a
+// guess, since dates can repeat, or go back with the clocks, so then it returns its doubt.
+fn sort_by_date(edit entries: List<Entry>) -> Doubt? {
+  if entries.first_where(entry => entry.instant is none) is some(undated) {
+    // In a count of steps, those with four digits only look like years.
+    is_count = entries.all(entry => entry.date.to_int() is not none)
+    if is_count or entries.all(entry => entry.instant is none) { return none }
+    return Doubt.unsorted(undated.line, undated.date)
   }
+
+  steps = List.filled_by(entries.size - 1, at => at + 1)
+  is_backward = steps.all(at => entries[at].time() < entries[at - 1].time())
+  early = try steps.first_where(at => entries[at].time() < entries[at - 1].time())
+  doubt = Doubt.sorted(entries[early].line, entries[early].date)
+  entries.sort_by(entry => entry.time())
+  if is_backward { none } else { doubt }
 }
 
 pub fn read_sheet(text: Str, choice: Choice) -> Sheet {
@@ -238,11 +263,12 @@ pub fn read_sheet(text: Str, choice: Choice) -> Sheet {
 
     for value in numbers { exponent = min(exponent, value.exponent) }
     date = if date_column is some(column) { copy record.cells[column] } else { "row {index + 1}" }
-    entries.push(Entry { instant: instant_of(date), date, numbers })
+    entries.push(Entry { line: record.line, instant: instant_of(date), date, numbers })
   }
 
   if entries.size < 2 { fail Problem.too_few_rows }
-  put_oldest_first(edit entries, choice.is_newest_first)
+  if choice.is_newest_first { entries.reverse() }
+  doubt = if choice.may_sort { sort_by_date(edit entries) } else { none }
   Sheet {
     names: columns.map(column => copy grid.header[column]),
     dates: entries.map(entry => copy entry.date),
@@ -253,5 +279,6 @@ pub fn read_sheet(text: Str, choice: Choice) -> Sheet {
     }),
     exponent,
     incomplete_lines,
+    doubt,
   }
 }
