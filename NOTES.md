@@ -40,5 +40,5 @@
 - The rose is tightened with the braid's ends held, so nothing slips away through its clasp.
 - Only an outright winner is crowned.
 - `--out` refuses to name the CSV that's being read, by any name or through standard input. A pipe
-  doesn't say which file feeds it, so then `--out` replaces only an SVG, a chronicle or an empty file.
+  doesn't say which file feeds it, so then `--out` replaces only a window, a chronicle or an empty file.
 - The exit code is 1 for a file that can't be read, used or written, and 2 for a bad command line.

@@ -4,8 +4,8 @@ import system
 import ./number { DecimalMark }
 import ./sample { sample_csv }
 import ./sheet { Choice, Sheet, read_sheet }
-import ./walk { Walk, chronicle_ending }
-import ./window { draw_window }
+import ./walk { Walk, is_chronicle }
+import ./window { draw_window, is_window }
 
 // A window depends on no clock and no chance, apart from the seed.
 claim never uses Clock
@@ -67,13 +67,12 @@ fn identify(input: cli.FileOrDash) -> io.Stat? {
   if stat.kind == :file { stat } else { none }
 }
 
-fn is_window_or_chronicle(path: Path, size: Int) -> Bool {
-  file = io.open(path)
-  holds_at(file, 0, "<svg ") or holds_at(file, size - chronicle_ending.size, chronicle_ending)
-}
-
-fn holds_at(file: io.File, at: Int, text: Str) -> Bool {
-  at >= 0 and file.read_exact(at, text.size) is some(found) and found == text.bytes
+// It only reads the two ends, since the file may be huge.
+fn is_earlier_output(path: Path, size: Int) -> Bool {
+  (file, length) = (io.open(path), min(size, 256))
+  start = file.read_exact(0, length) else return false
+  end = file.read_exact(size - length, length) else return false
+  is_window(start, end) or is_chronicle(start, end)
 }
 
 // Any file may be feeding a pipe, through a filter that leaves nothing to know it by. So then only
@@ -81,7 +80,7 @@ fn holds_at(file: io.File, at: Int, text: Str) -> Bool {
 fn may_be_input(out: Path, source: io.Stat?) -> Bool {
   target = io.stat(out) else return false
   if source is some(stat) { return stat.is_same_file(target) }
-  target.kind == :file and target.size > 0 and not is_window_or_chronicle(out, target.size)
+  target.kind == :file and target.size > 0 and not is_earlier_output(out, target.size)
 }
 
 // Fails if saving the output could destroy what was read.

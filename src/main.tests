@@ -159,8 +159,16 @@ test "--out saves, but never over the CSV" with scenarios {
 
 test "--out spares a CSV that may feed a pipe, and replaces an earlier output" with scenarios {
   with_tool(() => {
-    source =
-      each(bills, "Our bills\n{bills}", "short", bills.replace("90", "91"), "{bills} and more")
+    source = each(
+      bills,
+      "Our bills\n{bills}",
+      "short",
+      bills.replace("90", "91"),
+      "{bills} and more",
+      "<svg ",
+      "{bills}\n{bills_chronicle}",
+      "{bills}\n0 crossings, 0 left in the rose (*)\n",
+    )
     write_file("source", source)
     expect run_command("- -o source", input: bills) == CommandResult {
       exit_code: 1,
@@ -169,7 +177,8 @@ test "--out spares a CSV that may feed a pipe, and replaces an earlier output" w
 
     expect read_file("source") == source
 
-    for earlier in ["", run_command("bills.csv").stdout, run_command("--show chronicle").stdout] {
+    (window, chronicle) = (run_command("bills.csv").stdout, run_command("--show chronicle").stdout)
+    for earlier in ["", window, chronicle, "0 crossings, 0 left in the rose (*)\n"] {
       write_file("story", earlier)
       expect run_command("- -o story --show chronicle", input: bills) == CommandResult {}
       expect read_file("story") == bills_chronicle

@@ -22,7 +22,7 @@ pub fn Walk.describe(self, event: Overtaking) -> Text {
   "{@sheet.dates[event.row]}: {passer} overtakes {passed}, passing {way}"
 }
 
-pub const chronicle_ending = " left in the rose (*)\n"
+const chronicle_ending = " left in the rose (*)\n"
 
 // Lists every crossing in order, and stars those that are left in the knot.
 pub fn Walk.chronicle(self) -> Text {
@@ -35,4 +35,12 @@ pub fn Walk.chronicle(self) -> Text {
 
   total = @braid.crossings.size.with_noun("crossing", "crossings")
   text + "{total}, {@knot.crossings.size.with_commas()}{chronicle_ending}"
+}
+
+// Whether a file that starts and ends with these bytes is a chronicle.
+pub fn is_chronicle(start: [u8], end: [u8]) -> Bool {
+  (story, totals) = (end.strip_suffix(chronicle_ending) else return false).cut_last('\n')
+  if totals is none { return start.starts_with("0 crossings, 0") }
+  ["* ", "  "].any(mark => start.starts_with(mark))
+    and ["over", "under"].any(way => story.ends_with(", passing {way}"))
 }

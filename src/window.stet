@@ -63,6 +63,8 @@ fn frame(sill: F64) -> Html {
     """
 }
 
+const last_words = "◆ marks a crossing that holds fast when the braid is pulled tight in the rose."
+
 fn inscription(walk: Walk, title: Str, top: F64) -> Html {
   dates = walk.sheet.dates
   span = "{walk.sheet.names.join(" · ")}, from {dates[0]} to {dates[dates.size - 1]}"
@@ -75,11 +77,7 @@ fn inscription(walk: Walk, title: Str, top: F64) -> Html {
       centre,
       top + 104.0,
     ),
-    small.write(
-      "◆ marks a crossing that holds fast when the braid is pulled tight in the rose.",
-      centre,
-      top + 134.0,
-    ),
+    small.write(last_words, centre, top + 134.0),
   ])
 }
 
@@ -106,4 +104,9 @@ pub fn draw_window(walk: Walk, title: Str, seed: Int) -> Text {
 
     """
   picture.xml()
+}
+
+// Whether a file that starts and ends with these bytes is a window.
+pub fn is_window(start: [u8], end: [u8]) -> Bool {
+  start.starts_with("<svg ") and end.contains(">{last_words}</text>")
 }
