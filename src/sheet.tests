@@ -294,3 +294,8 @@ test "whichever mark a file uses, its numbers are read as they were meant, or re
   expect sheet.value(0, :first).in_units(-3).to_int() == one.thousandths()
   expect sheet.value(1, :third).in_units(-3).to_int() == other.thousandths()
 }
+
+test "daytime electricity isn't taken for the date" {
+  expect reading("Billed,Day,Night,Gas,Water\n2025-01-01,1500,1,2,3\n2025-02-01,1100,4,5,6")
+    == "Night Gas Water | 2025-01-01: 1 2 3 | 2025-02-01: 4 5 6"
+}
