@@ -299,3 +299,28 @@ test "daytime electricity isn't taken for the date" {
   expect reading("Billed,Day,Night,Gas,Water\n2025-01-01,1500,1,2,3\n2025-02-01,1100,4,5,6")
     == "Night Gas Water | 2025-01-01: 1 2 3 | 2025-02-01: 4 5 6"
 }
+
+// A column that might pass for the dates.
+table Decoy | heading: Str | early: Str | late: Str {
+  daytime   | "Day"        | "1500"     | "1100"
+  warmth    | "T"          | "21.5"     | "19"
+  duration  | "Time"       | "45"       | "30"
+  account   | "Account"    | "home"     | "home"
+  exported  | "Exported"   | "2026-01"  | "2026-01"
+}
+
+test "a file's own ISO dates are found, wherever they are and whatever is beside them" (
+  decoys: List<Decoy>,
+  place: u8,
+) {
+  var columns: List<(Str, Str, Str)> = [("a", "1", "4"), ("b", "2", "5"), ("c", "3", "6")]
+  for decoy in Set.of(decoys) { columns.push((decoy.heading, decoy.early, decoy.late)) }
+  columns.insert(Int(place) % (columns.size + 1), ("Billed", "2025-01", "2025-02"))
+  lines = [
+    columns.map(column => copy column.0),
+    columns.map(column => copy column.2),
+    columns.map(column => copy column.1),
+  ]
+  expect reading(lines.map(line => line.join(",")).join("\n"))
+    == "a b c | 2025-01: 1 2 3 | 2025-02: 4 5 6"
+}
