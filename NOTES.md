@@ -28,7 +28,8 @@
 - A row in which a chosen cell is blank, NA, N/A, NaN or null is left out, and standard error says so.
   Two whole rows are needed.
 - Without `--date`, the dates come from a column named like a time (Date, Year, Month and so on), or
-  else from the first column of text, or else they are row numbers.
+  else from one in which most rows have their own ISO date, or else from the first column of text, or
+  else they are row numbers. Numbers under any such name but Date or Year give way to the ISO column.
 - If every date is an ISO year, month, day or timestamp, the rows are sorted by it, to the nanosecond.
   A timestamp may leave out its seconds, its minutes or its offset, which is then UTC's. Otherwise the
   rows keep the file's order, or its reverse with `--newest-first`, as rows with equal dates do. Rows

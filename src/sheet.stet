@@ -142,15 +142,29 @@ const time_headings: [Str; 11] = [
   "date", "time", "timestamp", "year", "quarter", "month", "week", "day", "period", "step", "t",
 ]
 
-// A column that's named like a time, or else the first one of text.
+// Whether most rows have an ISO date of their own here, which can't be just a number.
+fn Grid.holds_dates(self, column: Int) -> Bool {
+  var dates = Set<Text>()
+  for record in @records {
+    cell = record.cells[column]
+    if cell.to_int() is none and instant_of(cell) is not none { dates.add(cell) }
+  }
+
+  2 * dates.size > @records.size
+}
+
+// A column that's named like a time, or else one of ISO dates, or else the first one of text.
 fn Grid.guess_date_column(self, taken: [Int]) -> Int? {
   free = List.filled_by(@header.size, column => column).filter(column => not taken.has(column))
   for heading in time_headings {
     if free.first_where(column => @header[column].equals_no_case_ascii(heading)) is some(found) {
-      return found
+      // Numbers under Day or T may be daytime electricity or a temperature.
+      if heading == "date" or heading == "year" or not @holds_numbers(found) { return found }
+      return free.first_where(column => @holds_dates(column)) else found
     }
   }
 
+  if free.first_where(column => @holds_dates(column)) is some(found) { return found }
   for column in free {
     has_text = @records.any(record => not is_missing(record.cells[column]))
     if has_text and not @holds_numbers(column) { return column }

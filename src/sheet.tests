@@ -324,3 +324,10 @@ test "a file's own ISO dates are found, wherever they are and whatever is beside
   expect reading(lines.map(line => line.join(",")).join("\n"))
     == "a b c | 2025-01: 1 2 3 | 2025-02: 4 5 6"
 }
+
+test "a column that's plainly named as the date is kept, though another has ISO dates" {
+  (heading, early, late) =
+    each(("Date", "20250101", "20250201"), ("Year", "2024", "2025"), ("Month", "Jan", "Feb"))
+  expect reading("Paid,{heading},a,b,c\n2025-04-01,{early},1,2,3\n2025-03-01,{late},4,5,6")
+    == "a b c | {early}: 1 2 3 | {late}: 4 5 6"
+}
