@@ -331,3 +331,10 @@ test "a column that's plainly named as the date is kept, though another has ISO 
   expect reading("Paid,{heading},a,b,c\n2025-04-01,{early},1,2,3\n2025-03-01,{late},4,5,6")
     == "a b c | {early}: 1 2 3 | {late}: 4 5 6"
 }
+
+test "a fraction of a second is sorted, whatever its mark and its length" {
+  (mark, zeros) = (each(".", ","), "0".repeat(each(0..12)))
+  (early, late) = ("2025-01-01T10:00:00{mark}1{zeros}", "2025-01-01T10:00:00{mark}2{zeros}")
+  expect reading("date;a;b;c\n{late};4;5;6\n{early};1;2;3")
+    == "a b c | {early}: 1 2 3 | {late}: 4 5 6"
+}
