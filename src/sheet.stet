@@ -201,7 +201,7 @@ type Instant = (Int, Int)
 
 // ISO allows any number of digits in a fraction of a second, but the parser takes only nine.
 fn to_the_nanosecond(date: Str) -> Text {
-  (whole, some(rest)) = date.cut('.') else return date
+  (whole, some(rest)) = date.cut(if date.has(',') { ',' } else { '.' }) else return date
   digits = rest.bytes.find_where(byte => not byte.is_digit()) else rest.size
   "{whole}.{rest[..min(digits, 9)]}{rest[digits..]}"
 }
