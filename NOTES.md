@@ -7,6 +7,17 @@
   only real crossings, and is sometimes longer than that shortest braid.
 - **Who is on top when both dogs changed by the same amount?** The spec doesn't say. It's the dog
   whose column was chosen first, so that an even swap and its return undo each other.
+- **Which change counts when a dog passes by way of a tie?** Only the last step's. So if Gas goes 0, 10,
+  10 and Power goes 10, 10, 9, Power is on top. It could be the change since they last differed.
+- **Should rows be refused when their order is a guess?** They're drawn, with a warning. So a
+  newest-first file with two rows a day needs `--newest-first`, the night that the clocks go back needs
+  `--no-sort`, and a Total row is drawn as the last date.
+- **Should units be converted, or a mix of them refused?** They're dropped, so 50% is 50, which is
+  above 0.6, and $5 is level with £5.
+- **Should a file with no row of names be refused?** Its first row becomes the dogs' names, since 2023,
+  2024 and 2025 could be names.
+- **Should `--out` replace a CSV that isn't being read?** It does, so `leashes -o bills.csv` saves a
+  sample's window over it. It could ask for `--force`.
 
 ## Rules that must always hold
 1. Every crossing is a real overtaking, and every overtaking is a crossing. A tie isn't one.

@@ -30,7 +30,8 @@ Proved, for any rows of numbers, about the braid and the knot that every window 
 from:
 - A dog gets a crossing in just those rows where it's ahead of another that it was behind when they
   last differed, and it gets exactly one. So touching is no crossing, and passing by way of a tie is one.
-- The dog that changed more is on top, or after equal changes the one that was chosen first.
+- The dog that changed more since the row before is on top, or after equal changes the one that was
+  chosen first.
 - The crossings are in the rows' order. In the braid and in the rose, each is between the two dogs
   that it names, which are side by side there, and together they lead from the first row's order to
   the last's.
@@ -41,8 +42,8 @@ from:
   crossings, none comes next to one that undoes it. That needn't be the shortest braid (see NOTES.md).
 
 Proved about the command:
-- It saves no file but `--out`, and saves that only after its check has said that it isn't the CSV.
-  The check itself is only tested.
+- It saves no file but `--out`. If it reads a CSV, it saves only after its check has said that `--out`
+  isn't that CSV. The check itself is only tested.
 - It uses no clock, and no randomness but the seed's.
 
 Checked on every run: each move that tightens the braid is a legal one. That the program never stops
@@ -50,8 +51,8 @@ on that check, or on any other of its own, is only tested.
 
 The proofs begin after the CSV has been read, and end before anything is drawn or put in words. These
 are only tested:
-- Reading the CSV: its numbers in each notation, missing values, the line of a mistake, and sorting
-  by date.
+- Reading the CSV: its numbers in each notation, its decimal mark, missing values, the line of a
+  mistake, finding the dates, and sorting by them, with a warning where the order is a guess.
 - All of the drawing, and the chronicle's words. Tests read the SVG back to check both scale bars,
   which leash is on top, each pane's colour, the carved dates, and that each petal has the date of the
   crossing beside it. They also follow the painted leashes, to check that the rose shows the braid's
