@@ -157,6 +157,23 @@ test "--out saves, but never over the CSV" with scenarios {
   })
 }
 
+fn refusal_of(out: Str) -> CommandResult {
+  CommandResult {
+    exit_code: 1,
+    stderr: "leashes: --out won't replace \"{out}\", which isn't a window or a chronicle. Choose another name\n",
+  }
+}
+
+test "--out spares a CSV that isn't being read" with scenarios {
+  with_tool(() => {
+    write_file("other.csv", bills)
+    outcome =
+      run_command(each("-o bills.csv", "other.csv -o bills.csv", "--show sample -o bills.csv"))
+    expect read_file("bills.csv") == bills
+    expect outcome == refusal_of("bills.csv")
+  })
+}
+
 test "--out spares a CSV that may feed a pipe, and replaces an earlier output" with scenarios {
   with_tool(() => {
     source = each(
