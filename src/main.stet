@@ -118,10 +118,7 @@ fn load_sheet(text: Str, options: Options) -> Sheet {
 
 fn run(options: Options) {
   claim before io.save_or_print(saved, _) {
-    saved == options.out?.path()
-      and if options.file is not none and saved is some(out) {
-        may_be_input(out: out) returned false
-      }
+    saved == options.out?.path() and if saved is some(out) { may_be_input(out: out) returned false }
   }
 
   csv = read_csv(options)

@@ -222,6 +222,49 @@ test "a run that reads a pipe destroys no file that it couldn't have made" (
   })
 }
 
+// A file can hold several of these, after a shell's >> or an editor has been at it.
+type Piece = line(List<u8>) | csv | bullet | drawing | window | chronicle | no_crossings
+
+table Source | arguments: Str {
+  none_given | "--show chronicle"
+  sample     | "--show sample"
+  named      | "bills.csv --show chronicle"
+  piped      | "- --show chronicle"
+}
+
+test "whatever the input, --out replaces a file just if it's empty or is one earlier output" (
+  pieces: [Piece?; 3],
+  source: Source,
+) with scenarios {
+  with_tool(() => {
+    (window, no_crossings) =
+      (run_command("bills.csv").stdout, "0 crossings, 0 left in the rose (*)\n")
+    var contents = List<u8>()
+    for piece in pieces {
+      match piece {
+        none => {}
+        some(:line(bytes)) => contents.extend(concat([bytes, "\n"]))
+        some(:csv) => contents.extend(bills)
+        some(:bullet) => contents.extend("* Ask why Gas is so dear\n")
+        some(:drawing) => contents.extend("<svg width=\"9\"><circle r=\"4\"/></svg>\n")
+        some(:window) => contents.extend(window)
+        some(:chronicle) => contents.extend(bills_chronicle)
+        some(:no_crossings) => contents.extend(no_crossings)
+      }
+    }
+
+    write_file("target", contents)
+    outcome = run_command("{source.arguments} -o target", input: bills)
+    if ["", window, bills_chronicle, no_crossings].any(output => output.bytes == contents) {
+      expect outcome == CommandResult {}
+      expect read_file("target") == run_command(source.arguments, input: bills).stdout
+    } else {
+      expect read_file_bytes("target") == contents
+      expect outcome == refusal_of("target")
+    }
+  })
+}
+
 test "a kill, a power cut or a failing disk leaves the CSV whole, and --out old or new"
     with scenarios {
   with_tool(() => {
