@@ -16,8 +16,6 @@
   above 0.6, and $5 is level with £5.
 - **Should a file with no row of names be refused?** Its first row becomes the dogs' names, since 2023,
   2024 and 2025 could be names.
-- **Should `--out` replace a CSV that isn't being read?** It does, so `leashes -o bills.csv` saves a
-  sample's window over it. It could ask for `--force`.
 
 ## Rules that must always hold
 1. Every crossing is a real overtaking, and every overtaking is a crossing. A tie isn't one.
@@ -28,6 +26,7 @@
 5. All three leashes are drawn on the one scale that the window shows.
 6. My numbers are never misread. A cell that isn't a number is refused, with its line.
 7. The same file and seed always give the same window, and making it never harms my file.
+8. `--out` never destroys a file that isn't a window or a chronicle.
 
 ## Other rules
 - Numbers are compared exactly, as written. They may have a currency or percent sign, thousands in
@@ -51,6 +50,7 @@
   the first row in which the passer is ahead. Dogs that start level part without crossing.
 - The rose is tightened with the braid's ends held, so nothing slips away through its clasp.
 - Only an outright winner is crowned.
-- `--out` refuses to name the CSV that's being read, by any name or through standard input. A pipe
-  doesn't say which file feeds it, so then `--out` replaces only a window, a chronicle or an empty file.
+- Whatever the input, `--out` replaces only an empty file, or one that holds a single window or
+  chronicle with nothing before or after it. It refuses any other, even a sample's CSV or a chronicle
+  with a line added, and there's no `--force`. It writes to pipes, devices and `/dev/stdout`.
 - The exit code is 1 for a file that can't be read, used or written, and 2 for a bad command line.

@@ -42,8 +42,8 @@ from:
   crossings, none comes next to one that undoes it. That needn't be the shortest braid (see NOTES.md).
 
 Proved about the command:
-- It saves no file but `--out`. If it reads a CSV, it saves only after its check has said that `--out`
-  isn't that CSV. The check itself is only tested.
+- It saves no file but `--out`, and only after its checks have said that `--out` is safe to save to,
+  and isn't the CSV that it read. The checks themselves are only tested.
 - It uses no clock, and no randomness but the seed's.
 
 Checked on every run: each move that tightens the braid is a legal one. That the program never stops
@@ -57,7 +57,8 @@ are only tested:
   which leash is on top, each pane's colour, the carved dates, and that each petal has the date of the
   crossing beside it. They also follow the painted leashes, to check that the rose shows the braid's
   tangle. Others check that the curves cross only where the data does.
-- That `--out` spares the CSV, whether it's named, linked, redirected or piped in, and that a run
-  that fails or is killed leaves no half-written file.
+- That `--out` replaces only a window, a chronicle or an empty file, whatever the input and through
+  links too, and that a run that fails or is killed leaves no half-written file.
 
-Nothing stops the shell's own `>` or `>>` from writing to the CSV.
+A window that you've edited inside is still a window, so `--out` replaces it. Nothing stops the shell's
+own `>` or `>>` from writing to the CSV.

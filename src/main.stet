@@ -4,18 +4,19 @@ import system
 import ./number { DecimalMark }
 import ./sample { sample_csv }
 import ./sheet { Choice, Sheet, read_sheet }
-import ./walk { Walk, is_chronicle }
-import ./window { draw_window, is_window }
+import ./walk { Walk, chronicle_ending, is_chronicle }
+import ./window { draw_window, is_window, window_ending }
 
 // A window depends on no clock and no chance, apart from the seed.
 claim never uses Clock
 claim never uses Random
 
-// The only file that's changed is --out, and only once it has been checked against the input.
+// The only file that's changed is --out, and only once it has been checked.
 claim never uses files except [
   io.stat,
   io.open,
   io.File.read_exact,
+  io.File.read_all,
   io.reader_or_stdin,
   io.Reader.read_all,
   io.save_or_print,
@@ -35,7 +36,7 @@ data Options {
   title: Text = "The Window of Three Leashes",  // the words carved below the window
   seed: Int = 0,  // chooses the sample and the breeds
   show: Product = :window,  // what to make
-  out: cli.File?,  // save to this file, and don't print
+  out: cli.File?,  // save to a new or empty file, or over a window or a chronicle
 }
   where columns.size == 0 or columns.size == 3, "name three columns, or none",
     show != :sample or file is none, "--show sample takes no file"
@@ -67,31 +68,37 @@ fn identify(input: cli.FileOrDash) -> io.Stat? {
   if stat.kind == :file { stat } else { none }
 }
 
-// It only reads the two ends, since the file may be huge.
+fn is_input(out: Path, source: io.Stat?) -> Bool {
+  source is some(stat) and io.stat(out) is some(target) and stat.is_same_file(target)
+}
+
+// The file may be huge, so it's only read whole if it ends as one of ours does.
 fn is_earlier_output(path: Path, size: Int) -> Bool {
   (file, length) = (io.open(path), min(size, 256))
-  start = file.read_exact(0, length) else return false
   end = file.read_exact(size - length, length) else return false
-  is_window(start, end) or is_chronicle(start, end)
+  if end.ends_with(window_ending) { return is_window(file.read_all()) }
+  end.ends_with(chronicle_ending) and is_chronicle(file.read_all())
 }
 
-// Any file may be feeding a pipe, through a filter that leaves nothing to know it by. So then only
-// an earlier output is safe to replace.
-fn may_be_input(out: Path, source: io.Stat?) -> Bool {
-  target = io.stat(out) else return false
-  if source is some(stat) { return stat.is_same_file(target) }
-  target.kind == :file and target.size > 0 and not is_earlier_output(out, target.size)
+// These are written to, and never replaced, even if the shell has pointed them at a file.
+const streams: [Str; 6] = [
+  "/dev/stdout", "/dev/fd/1", "/proc/self/fd/1", "/dev/stderr", "/dev/fd/2", "/proc/self/fd/2",
+]
+
+fn is_safe_to_save(out: Path) -> Bool {
+  if streams.has(out.display()) { return true }
+  target = io.stat(out) else return true
+  target.kind != :file or target.size == 0 or is_earlier_output(out, target.size)
 }
 
-// Fails if saving the output could destroy what was read.
+// Fails if --out is the file that was read.
 fn read_csv(options: Options) -> Text {
   file = options.file else return sample_csv(options.seed)
   source = identify(file)
   text = io.reader_or_stdin(file.path()).read_all().into_text()
     else fail Failure { message: "the file isn't UTF-8. Save it as \"CSV UTF-8\"" }
-  if options.out is some(out) and may_be_input(out.path(), source) {
-    if source is not none { fail Failure { message: "--out would overwrite the CSV" } }
-    fail Failure { message: "--out may be the CSV that was piped in. Choose another name" }
+  if options.out is some(out) and is_input(out.path(), source) {
+    fail Failure { message: "--out would overwrite the CSV" }
   }
 
   text
@@ -118,7 +125,11 @@ fn load_sheet(text: Str, options: Options) -> Sheet {
 
 fn run(options: Options) {
   claim before io.save_or_print(saved, _) {
-    saved == options.out?.path() and if saved is some(out) { may_be_input(out: out) returned false }
+    saved == options.out?.path()
+      and if saved is some(out) {
+        is_safe_to_save(out: out) returned true
+          and if options.file is not none { is_input(out: out) returned false }
+      }
   }
 
   csv = read_csv(options)
@@ -126,6 +137,13 @@ fn run(options: Options) {
     :window => draw_window(Walk(load_sheet(csv, options)), options.title, options.seed)
     :chronicle => Walk(load_sheet(csv, options)).chronicle()
     :sample => csv
+  }
+
+  // Drawing can take seconds, so this looks at --out as late as it can.
+  if options.out is some(out) and not is_safe_to_save(out.path()) {
+    fail Failure {
+      message: "--out won't replace \"{out.text()}\", which isn't a window or a chronicle. Choose another name",
+    }
   }
 
   io.save_or_print(options.out?.path(), add => add(output))

@@ -185,13 +185,12 @@ test "--out spares a CSV that may feed a pipe, and replaces an earlier output" w
       "<svg ",
       "{bills}\n{bills_chronicle}",
       "{bills}\n0 crossings, 0 left in the rose (*)\n",
+      "* Ask why Gas is so dear\n{bills_chronicle}",
+      "<svg width=\"9\"></svg>\n{run_command("bills.csv").stdout}",
+      "{run_command("bills.csv").stdout}Frame this one\n",
     )
     write_file("source", source)
-    expect run_command("- -o source", input: bills) == CommandResult {
-      exit_code: 1,
-      stderr: "leashes: --out may be the CSV that was piped in. Choose another name\n",
-    }
-
+    expect run_command("- -o source", input: bills) == refusal_of("source")
     expect read_file("source") == source
 
     (window, chronicle) = (run_command("bills.csv").stdout, run_command("--show chronicle").stdout)
@@ -265,10 +264,20 @@ test "whatever the input, --out replaces a file just if it's empty or is one ear
   })
 }
 
+test "--out replaces its own output, whatever words are in it" (words: Text) with scenarios {
+  with_tool(() => {
+    odd = "<svg </svg>\n{words.replace("\"", "")}"
+    input = "Date,\"a{odd}\",b,c\nMon,1,2,3\n\"{odd}\",4,2,3"
+    expect run_command("- -o story", input: input) == CommandResult {}
+    expect run_command("- -o story --show chronicle", input: input) == CommandResult {}
+    expect run_command("bills.csv -o story --show chronicle") == CommandResult {}
+  })
+}
+
 test "a kill, a power cut or a failing disk leaves the CSV whole, and --out old or new"
     with scenarios {
   with_tool(() => {
-    write_file("story", "an older story")
+    write_file("story", "0 crossings, 0 left in the rose (*)\n")
     check_all_or_nothing("bills.csv -o story --show chronicle")
     expect read_file("bills.csv") == bills
   })
@@ -276,7 +285,7 @@ test "a kill, a power cut or a failing disk leaves the CSV whole, and --out old 
 
 test "a run that fails leaves --out as it was" with scenarios {
   with_tool(() => {
-    write_file("story", "an older story")
+    write_file("story", bills_chronicle)
     expect run_command("bills.csv Gas Power gas -o story") == CommandResult {
       exit_code: 1,
       stderr: "leashes: \"gas\" was chosen twice, and a dog can't race itself\n",
@@ -287,7 +296,7 @@ test "a run that fails leaves --out as it was" with scenarios {
       stderr: "leashes: the file isn't UTF-8. Save it as \"CSV UTF-8\"\n",
     }
 
-    expect read_file("story") == "an older story"
+    expect read_file("story") == bills_chronicle
     expect run_command("bills.csv -o lost/story")
       == CommandResult { exit_code: 1, stderr: "leashes: \"lost/story\": no such file or folder\n" }
   })

@@ -22,7 +22,11 @@ pub fn Walk.describe(self, event: Overtaking) -> Text {
   "{@sheet.dates[event.row]}: {passer} overtakes {passed}, passing {way}"
 }
 
-const chronicle_ending = " left in the rose (*)\n"
+pub const chronicle_ending = " left in the rose (*)\n"
+
+fn totals(crossings: Int, lasting: Int) -> Text {
+  "{crossings.with_noun("crossing", "crossings")}, {lasting.with_commas()}{chronicle_ending}"
+}
 
 // Lists every crossing in order, and stars those that are left in the knot.
 pub fn Walk.chronicle(self) -> Text {
@@ -33,14 +37,19 @@ pub fn Walk.chronicle(self) -> Text {
     text.add("{mark} {printf.replace_control_chars(@describe(crossing.event))}\n")
   }
 
-  total = @braid.crossings.size.with_noun("crossing", "crossings")
-  text + "{total}, {@knot.crossings.size.with_commas()}{chronicle_ending}"
+  text + totals(@braid.crossings.size, @knot.crossings.size)
 }
 
-// Whether a file that starts and ends with these bytes is a chronicle.
-pub fn is_chronicle(start: [u8], end: [u8]) -> Bool {
-  (story, totals) = (end.strip_suffix(chronicle_ending) else return false).cut_last('\n')
-  if totals is none { return start.starts_with("0 crossings, 0") }
-  ["* ", "  "].any(mark => start.starts_with(mark))
-    and ["over", "under"].any(way => story.ends_with(", passing {way}"))
+fn tells_of_crossing(line: Str) -> Bool {
+  (line.starts_with("* ") or line.starts_with("  "))
+    and (line.ends_with(", passing over") or line.ends_with(", passing under"))
+}
+
+// Whether a file holds one chronicle, with no line added to it.
+pub fn is_chronicle(contents: [u8]) -> Bool {
+  lines = contents.utf8()?.lines() else return false
+  last = lines.last() else return false
+  story = lines[..lines.size - 1]
+  story.all(line => tells_of_crossing(line))
+    and "{last}\n" == totals(story.size, story.count(line => line.starts_with("*")))
 }

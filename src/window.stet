@@ -106,7 +106,10 @@ pub fn draw_window(walk: Walk, title: Str, seed: Int) -> Text {
   picture.xml()
 }
 
-// Whether a file that starts and ends with these bytes is a window.
-pub fn is_window(start: [u8], end: [u8]) -> Bool {
-  start.starts_with("<svg ") and end.contains(">{last_words}</text>")
+pub const window_ending = "</svg>\n"
+
+// Whether a file holds one window, with nothing before or after it.
+pub fn is_window(contents: [u8]) -> Bool {
+  inside = contents.strip_prefix("<svg ")?.strip_suffix(window_ending) else return false
+  inside.trim_end().ends_with(">{last_words}</text>") and not inside.contains("<svg ")
 }

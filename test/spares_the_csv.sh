@@ -1,5 +1,5 @@
 #!/bin/sh
-# Tries the ways in which a real shell and disk can make the input and the output one file.
+# Tries the ways in which a real shell and disk can point --out at a CSV.
 set -eu
 "$PROGRAM" --show sample > original.csv
 
@@ -24,7 +24,11 @@ for out in bills.csv soft.csv hard.csv; do
   refuses '"$PROGRAM" - -o '$out' < bills.csv'
   refuses '"$PROGRAM" /dev/stdin -o '$out' < bills.csv'
 
-  message='--out may be the CSV that was piped in. Choose another name'
+  message="--out won't replace \"$out\", which isn't a window or a chronicle. Choose another name"
+  refuses '"$PROGRAM" -o '$out
+  refuses '"$PROGRAM" --show sample -o '$out
+  refuses '"$PROGRAM" original.csv -o '$out
+  refuses '"$PROGRAM" - -o '$out' < original.csv'
   refuses 'cat bills.csv | "$PROGRAM" - -o '$out
   refuses 'cat bills.csv | "$PROGRAM" /dev/stdin -o '$out
   refuses 'head -20 bills.csv | "$PROGRAM" - -o '$out
@@ -34,11 +38,21 @@ for out in bills.csv soft.csv hard.csv; do
   refuses '{ read -r first_line; "$PROGRAM" - -o '$out'; } < bills.csv'
 done
 
-# Any other file is replaced, even a copy of the CSV.
+# An earlier window is replaced, and a stream is written to.
 "$PROGRAM" bills.csv > window.svg
 for command in '"$PROGRAM" bills.csv -o other' '"$PROGRAM" - -o other < bills.csv' \
-  'cat bills.csv | "$PROGRAM" - -o /dev/stdout | cat > other'; do
-  cp original.csv other
+  'cat bills.csv | "$PROGRAM" - -o /dev/stdout | cat > other' \
+  '"$PROGRAM" bills.csv -o /dev/stdout > other'; do
+  "$PROGRAM" --seed 1 > other
   sh -c "$command"
   cmp other window.svg
+done
+
+"$PROGRAM" -o /dev/null
+
+# A stream that the shell has pointed at a file adds to it.
+for stream in /dev/stdout /dev/fd/1 /dev/stderr /dev/fd/2; do
+  cp original.csv log
+  "$PROGRAM" bills.csv -o $stream >> log 2>&1
+  cat original.csv window.svg | cmp - log
 done
