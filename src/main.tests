@@ -51,6 +51,28 @@ test "rows that are left out are reported" with scenarios {
   })
 }
 
+const falling_gas: [Str; 4] = [
+  "2025-01,90,60,30", "2025-02,80,61,31", "2025-03,70,62,32", "2025-04,40,63,33",
+]
+
+test "a Total row isn't walked as a date" with scenarios {
+  with_tool(() => {
+    story = "* 2025-04: Power overtakes Gas, passing under\n1 crossing, 1 left in the rose (*)\n"
+    input = "Month,Gas,Power,Water\n{falling_gas.join("\n")}\nTotal,280,246,126\n"
+    expect run_command(each("- --show chronicle", "- --show chronicle --no-sort"), input: input)
+      == CommandResult {
+        stdout: story,
+        stderr: "leashes: left out 1 summary row, starting at line 6\n",
+      }
+
+    newest_first = "Month,Gas,Power,Water\n{falling_gas.reversed().join("\n")}\nTotal,280,246,126\nAVERAGE:,70,61.5,#DIV/0!\n"
+    expect run_command("- --show chronicle", input: newest_first) == CommandResult {
+      stdout: story,
+      stderr: "leashes: left out 2 summary rows, starting at line 6\n",
+    }
+  })
+}
+
 test "rows aren't put in a wrong order without a word" with scenarios {
   with_tool(() => {
     sorted = "is out of order, so the rows were sorted by date. If that's wrong, see --newest-first and --no-sort"
