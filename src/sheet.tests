@@ -338,3 +338,67 @@ test "a fraction of a second is sorted, whatever its mark and its length" {
   expect reading("date;a;b;c\n{late};4;5;6\n{early};1;2;3")
     == "a b c | {early}: 1 2 3 | {late}: 4 5 6"
 }
+
+table Summary | written: Str {
+  total       | "Total"
+  totals      | "TOTALS"
+  subtotal    | "Subtotal:"
+  grand_total | "Grand Total"
+  sum         | "sum"
+  average     | " AVERAGE: "
+  mean        | "Mean"
+}
+
+// What follows a summary's name. Some would be refused, or would show a decimal mark.
+table Figures | written: Str {
+  sums        | ";900;50;700;0"
+  errors      | ";#DIV/0!;#DIV/0!;#DIV/0!;#DIV/0!"
+  commas      | ";1,5;2,5;3,5;4,5"
+  points      | ";1.5;2.5;3.5;4.5"
+  signs       | ";5%;$5;£5;5%"
+  blanks      | ";;;;"
+  too_few     | ";9"
+  too_many    | ";9;8;7;6;5"
+}
+
+// Each way in which a first column can be found to hold the dates, or be passed over.
+table Dating | heading: Str | prefix: Str {
+  named      | "Month"      | "2025-0"
+  iso        | "Billed"     | "2025-0"
+  words      | "Who"        | "week "
+  counted    | "Step"       | ""
+  unnamed    | ""           | "202"
+}
+
+type Place = Int where 1 <= it <= 5
+type Reading = Int where 0 <= it <= 3
+
+test "a file is read just as it would be without its summary rows" (
+  rows: [(Place, Reading, Reading)?; 4],
+  summaries: List<(Place, Summary, Figures)>,
+  dating: Dating,
+  is_newest_first: Bool,
+  may_sort: Bool,
+  are_named: Bool,
+) {
+  // A blank line stands in for each summary, so that the others keep their numbers.
+  var lines = rows.filter_map(row => row).map(((day, a, b)) => {
+    "{dating.prefix}{day};{["1", "2", "1.200", "2.5"][a]};{["1", "2", "3", "NA"][b]};2;7"
+  })
+
+  var plain = copy lines
+  for (place, summary, figures) in summaries {
+    at = place % (lines.size + 1)
+    lines.insert(at, summary.written + figures.written)
+    plain.insert(at, "")
+  }
+
+  header = "{dating.heading};a;b;c;d\n"
+  choice = Choice {
+    columns: if are_named { ["a", "b", "c"] } else { [] },
+    is_newest_first,
+    may_sort,
+  }
+
+  expect reading(header + lines.join("\n"), choice) == reading(header + plain.join("\n"), choice)
+}
