@@ -10,8 +10,8 @@
 - **Which change counts when a dog passes by way of a tie?** Only the last step's. So if Gas goes 0, 10,
   10 and Power goes 10, 10, 9, Power is on top. It could be the change since they last differed.
 - **Should rows be refused when their order is a guess?** They're drawn, with a warning. So a
-  newest-first file with two rows a day needs `--newest-first`, the night that the clocks go back needs
-  `--no-sort`, and a Total row is drawn as the last date.
+  newest-first file with two rows a day needs `--newest-first`, and the night that the clocks go back
+  needs `--no-sort`.
 - **Should units be converted, or a mix of them refused?** They're dropped, so 50% is 50, which is
   above 0.6, and $5 is level with £5.
 - **Should a file with no row of names be refused?** Its first row becomes the dogs' names, since 2023,
@@ -27,6 +27,7 @@
 6. My numbers are never misread. A cell that isn't a number is refused, with its line.
 7. The same file and seed always give the same window, and making it never harms my file.
 8. `--out` never destroys a file that isn't a window or a chronicle.
+9. A summary row never makes or undoes a crossing.
 
 ## Other rules
 - Numbers are compared exactly, as written. They may have a currency or percent sign, thousands in
@@ -37,6 +38,9 @@
   differ, as with 1.200 among whole numbers.
 - A row in which a chosen cell is blank, NA, N/A, NaN or null is left out, and standard error says so.
   Two whole rows are needed.
+- A file is read as if its summary rows (see README.md) weren't there, even with `--no-sort`. They may
+  have any number of cells, and have no say in the columns, the decimal mark, the order or the row
+  numbers. Standard error counts them, on a line of their own.
 - Without `--date`, the dates come from a column named like a time (Date, Year, Month and so on), or
   else from one in which most rows have their own ISO date, or else from the first column of text, or
   else they are row numbers. Numbers under any such name but Date or Year give way to the ISO column.

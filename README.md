@@ -11,6 +11,13 @@ Turns three columns of a CSV into a cathedral window of braided dog leashes, as 
 
 If you name no columns, it takes the first three that hold numbers. `--help` has the other options.
 
+## What it makes of a CSV
+- **Summary rows are left out.** A row is one if its date is exactly Total, Totals, Subtotal, Grand
+  total, Sum, Average or Mean, in any case, with or without a closing colon. "Total 2025", "Median"
+  and "Summe" are walked like any other date. So is a row that says Total in some other column than
+  the dates', which `--date` chooses. If the rows are only numbered, just a column with no name, or one
+  that's otherwise blank, can mark a summary. A summary's quotation marks still have to be valid CSV.
+
 ## Reading the window
 - **The braid** climbs from the walker's fist, one row at a time, with higher values to the right.
   Where two leashes cross, the dog whose value changed more is on top.
@@ -51,8 +58,8 @@ on that check, or on any other of its own, is only tested.
 
 The proofs begin after the CSV has been read, and end before anything is drawn or put in words. These
 are only tested:
-- Reading the CSV: its numbers in each notation, its decimal mark, missing values, the line of a
-  mistake, finding the dates, and sorting by them, with a warning where the order is a guess.
+- Reading the CSV: its numbers in each notation, its decimal mark, missing values, summary rows, the
+  line of a mistake, finding the dates, and sorting by them, with a warning where the order is a guess.
 - All of the drawing, and the chronicle's words. Tests read the SVG back to check both scale bars,
   which leash is on top, each pane's colour, the carved dates, and that each petal has the date of the
   crossing beside it. They also follow the painted leashes, to check that the rose shows the braid's

@@ -114,6 +114,11 @@ fn load_sheet(text: Str, options: Options) -> Sheet {
   }
 
   sheet = read_sheet(text, choice) catch problem { fail Failure { message: problem.message() } }
+  if sheet.summary_lines.first() is some(line) {
+    count = sheet.summary_lines.size.with_noun("summary row", "summary rows")
+    say("left out {count}, starting at line {line}")
+  }
+
   if sheet.incomplete_lines.first() is some(line) {
     count = sheet.incomplete_lines.size.with_noun("row", "rows")
     say("left out {count} with a missing value, starting at line {line}")

@@ -73,6 +73,23 @@ test "a Total row isn't walked as a date" with scenarios {
   })
 }
 
+test "summary rows are reported apart from missing values" with scenarios {
+  with_tool(() => {
+    input = ",2023,2024,2025\nJan,$90,60%,20\nFeb,50,0,31\nSubtotal,140,60%,51\nMar,55,5%,32\n"
+    story = "* Feb: 2025 overtakes 2024, passing under\n1 crossing, 1 left in the rose (*)\n"
+    expect run_command("- --show chronicle", input: input) == CommandResult {
+      stdout: story,
+      stderr: "leashes: left out 1 summary row, starting at line 4\n",
+    }
+
+    expect run_command("- --show chronicle", input: "{input}Apr,,1%,2\nTotal,,,\n")
+      == CommandResult {
+        stdout: story,
+        stderr: "leashes: left out 2 summary rows, starting at line 4\nleashes: left out 1 row with a missing value, starting at line 6\n",
+      }
+  })
+}
+
 test "rows aren't put in a wrong order without a word" with scenarios {
   with_tool(() => {
     sorted = "is out of order, so the rows were sorted by date. If that's wrong, see --newest-first and --no-sort"
@@ -80,7 +97,7 @@ test "rows aren't put in a wrong order without a word" with scenarios {
       // Newest first, with two readings a day.
       ("2025-01-02,2025-01-02,2025-01-01,2025-01-01", "line 4: \"2025-01-01\" {sorted}"),
       // Newest first, with a row that has no date.
-      ("2025-02,2025-01,Total", "line 4: \"Total\" isn't an ISO date, so no rows were sorted"),
+      ("2025-02,2025-01,Balance", "line 4: \"Balance\" isn't an ISO date, so no rows were sorted"),
       // The clocks go back.
       (
         "2025-10-26 01:00,2025-10-26 01:30,2025-10-26 01:00",

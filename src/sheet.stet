@@ -11,7 +11,8 @@ pub data Sheet {
   dates: List<Text>,
   rows: List<Values>,
   exponent: Int,
-  incomplete_lines: List<Int>,  // These were left out.
+  incomplete_lines: List<Int>,    // These were left out.
+  summary_lines: List<Int> = [],  // So were these.
   doubt: Doubt? = none,
 } where names.size == 3, rows.size >= 2, dates.size == rows.size
 
@@ -62,7 +63,21 @@ pub fn Problem.message(self) -> Text {
   }
 }
 
-data Record { line: Int, cells: List<Text> }
+// A ragged record's cells have been cut or padded to fit the header.
+data Record { line: Int, cells: List<Text>, is_ragged: Bool }
+
+fn Record.miscount(self) -> csv.ParseError {
+  csv.ParseError { line: @line, kind: :wrong_cell_count }
+}
+
+const summary_names: [Str; 7] = [
+  "total", "totals", "subtotal", "grand total", "sum", "average", "mean",
+]
+
+fn names_a_summary(cell: Str) -> Bool {
+  name = cell.strip_suffix(":") else cell
+  summary_names.any(word => name.equals_no_case_ascii(word))
+}
 
 data Grid {
   header: List<Text>,
@@ -75,15 +90,28 @@ fn read_grid(text: Str, mark: DecimalMark?) -> Grid {
   separator = csv.guess_separator(text)
   repaired =
     csv.repair(text, separator, csv.Leniency { trim_around_quotes: true, allow_lone_cr: true })
-  var reader = csv.named_reader(repaired, separator), records = List<Record>()
+  header = csv.named_reader(repaired, separator).names.map(name => copy unicode.trim(name))
+
+  // Unlike a named reader, this one lets a summary row have any number of cells.
+  var reader = csv.reader(repaired, separator), records = List<Record>()
+  _ = reader.next()
   while reader.next() {
-    records.push(Record {
+    record = Record {
       line: reader.line,
-      cells: reader.row.map(cell => copy unicode.trim(cell)),
-    })
+      cells: List.filled_by(
+        header.size,
+        column => copy unicode.trim(reader.row.get(column) else ""),
+      ),
+      is_ragged: reader.row.size != header.size,
+    }
+
+    if record.is_ragged and not record.cells.any(cell => names_a_summary(cell)) {
+      fail record.miscount()
+    }
+
+    records.push(record)
   }
 
-  header = reader.names.map(name => copy unicode.trim(name))
   Grid { header, records, separator, mark }
 }
 
@@ -153,9 +181,13 @@ fn Grid.holds_dates(self, column: Int) -> Bool {
   2 * dates.size > @records.size
 }
 
+fn Grid.free_columns(self, taken: [Int]) -> List<Int> {
+  List.filled_by(@header.size, column => column).filter(column => not taken.has(column))
+}
+
 // A column that's named like a time, or else one of ISO dates, or else the first one of text.
 fn Grid.guess_date_column(self, taken: [Int]) -> Int? {
-  free = List.filled_by(@header.size, column => column).filter(column => not taken.has(column))
+  free = @free_columns(taken)
   for heading in time_headings {
     if free.first_where(column => @header[column].equals_no_case_ascii(heading)) is some(found) {
       // Numbers under Day or T may be daytime electricity or a temperature.
@@ -171,6 +203,53 @@ fn Grid.guess_date_column(self, taken: [Int]) -> Int? {
   }
 
   none
+}
+
+fn Grid.names_summaries(self, column: Int) -> Bool {
+  @records.any(record => names_a_summary(record.cells[column]))
+}
+
+fn Grid.without_summaries(self, column: Int) -> Grid {
+  Grid {
+    ..copy self,
+    records: @records.filter(record => not names_a_summary(record.cells[column])),
+  }
+}
+
+// A summary is known by its date, but mustn't sway the guess of which column that is. So each
+// column is judged without the rows that it names as summaries. One with no name stands in for the
+// dates where there are none.
+fn Grid.guess_summary_column(self, taken: [Int]) -> Int? {
+  suspects = @free_columns(taken).filter(column => @names_summaries(column))
+  if suspects.is_empty() { return none }
+  for column in suspects {
+    rest = @without_summaries(column)
+    dates = rest.guess_date_column(taken)
+    holds_dates = dates == column or (dates is none and @header[column].is_empty())
+    if holds_dates and not rest.records.is_empty() { return column }
+  }
+
+  @guess_date_column(taken)
+}
+
+// Returns their lines, in order. What's left is read as if they had never been there, so it may
+// have its dates, and more summaries, in another column.
+fn Grid.remove_summaries(edit self, date_column: Int?, taken: [Int]) -> List<Int> {
+  var lines = List<Int>()
+  while (date_column else @guess_summary_column(taken)) is some(column)
+      and @names_summaries(column) {
+    for record in @records {
+      if names_a_summary(record.cells[column]) { lines.push(record.line) }
+    }
+
+    @records = @without_summaries(column).records
+  }
+
+  if @records.first_where(record => record.is_ragged) is some(ragged) {
+    fail Problem.bad_csv(ragged.miscount())
+  }
+
+  lines.sorted()
 }
 
 // A column with no name is usually a spreadsheet's row numbers.
@@ -255,15 +334,14 @@ fn sort_by_date(edit entries: List<Entry>) -> Doubt? {
 }
 
 pub fn read_sheet(text: Str, choice: Choice) -> Sheet {
-  grid = read_grid(text, choice.mark) catch error { fail Problem.bad_csv(error) }
+  var grid = read_grid(text, choice.mark) catch error { fail Problem.bad_csv(error) }
   if grid.records.size < 2 { fail Problem.too_few_rows }
   named = grid.named_columns(choice.columns)
-  date_column = if choice.date is some(name) {
-    grid.column_called(name)
-  } else {
-    grid.guess_date_column(named)
-  }
+  named_date: Int? = if choice.date is some(name) { grid.column_called(name) } else { none }
+  summary_lines = grid.remove_summaries(named_date, named)
+  if grid.records.size < 2 { fail Problem.too_few_rows }
 
+  date_column = named_date else grid.guess_date_column(named)
   columns = if named.is_empty() { grid.guess_value_columns(date_column) } else { named }
   grid.check_mark_is_clear(columns)
   mark = grid.decimal_mark(columns)
@@ -293,6 +371,7 @@ pub fn read_sheet(text: Str, choice: Choice) -> Sheet {
     }),
     exponent,
     incomplete_lines,
+    summary_lines,
     doubt,
   }
 }

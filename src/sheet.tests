@@ -402,3 +402,31 @@ test "a file is read just as it would be without its summary rows" (
 
   expect reading(header + lines.join("\n"), choice) == reading(header + plain.join("\n"), choice)
 }
+
+test "only a date that's exactly a summary's name makes a summary" {
+  date = each("Total 2025", "Totalled", "Total::", "Total :", "Sub-total", "Summer", "Median")
+  expect reading("Month,a,b,c\nJan,1,2,3\n{date},4,5,6") == "a b c | Jan: 1 2 3 | {date}: 4 5 6"
+
+  text = "Kind,Billed,a,b,c\nTotal,2025-01,1,2,3\n{each("Total", "Gas")},2025-02,4,5,6\nGas,2025-03,7,8,9"
+  expect reading(
+    each(text, text.replace("Gas", "Total"), text.replace("Kind", "").replace("Gas", "Sum"))
+  ) == "a b c | 2025-01: 1 2 3 | 2025-02: 4 5 6 | 2025-03: 7 8 9"
+  expect reading("a,b,c\n1,2,3\n4,5,6\nTotal,7,9") == "line 4: \"Total\" under a isn't a number"
+  expect reading("Month,Note,a,b,c\nJan,,1,2,3\nFeb,Total,4,5,6\nMar,Total,7")
+    == "a row has a different number of cells than the header, on line 4"
+}
+
+test "a summary is found under --date, in any column, and where it's the only text" {
+  expect reading("Year,a,b,c,Who\n1,1,2,3,Al\n2,4,5,6,Bo\n,5,7,9,Sum", Choice { date: "Who" })
+    == "a b c | Al: 1 2 3 | Bo: 4 5 6"
+  expect reading("a,b,c,Billed\n1,2,3,2025-01\n4,5,6,2025-02\n?,?,?,Sum\n?,?,?,Mean")
+    == "a b c | 2025-01: 1 2 3 | 2025-02: 4 5 6"
+  expect reading("Note,a,b,c\n,1,2,3\nSubtotal,1,2,3\n,4,5,6")
+    == "a b c | row 1: 1 2 3 | row 2: 4 5 6"
+}
+
+test "a summary isn't walked when the dates only show once other summaries are gone" {
+  text = "Who,Billed,a,b,c\nAl,2025-01,1,2,3\nAl,2025-02,4,5,6\nAl,Total,5,7,9\nSum,2025-01,1,2,3\nSum,2025-02,4,5,6"
+  expect reading(text) == "a b c | 2025-01: 1 2 3 | 2025-02: 4 5 6"
+  expect read_sheet(text, Choice {}).summary_lines == [4, 5, 6]
+}
