@@ -111,6 +111,23 @@ test "rows aren't put in a wrong order without a word" with scenarios {
   })
 }
 
+const taken_as_newest_first = "leashes: the file was taken as newest first, equal dates included. If that's wrong, see --no-sort\n"
+
+test "a newest-first file with two rows a day gets only its own crossings" with scenarios {
+  with_tool(() => {
+    input = "Date,Gas,Power,Water\n2025-01-02,2,10,9\n2025-01-02,2,5,9\n2025-01-01,2,5,9\n2025-01-01,7,5,9\n"
+    expect run_command("- --show chronicle", input: input) == CommandResult {
+      stdout: """
+        * 2025-01-01: Power overtakes Gas, passing under
+        * 2025-01-02: Power overtakes Water, passing over
+        2 crossings, 2 left in the rose (*)
+
+        """,
+      stderr: taken_as_newest_first,
+    }
+  })
+}
+
 test "dates that leave no doubt get no warning" with scenarios {
   with_tool(() => {
     dates = each("2024,2024,2025", "2025-03,2025-02,2025-01", "Mon,Tue,Wed", "999,1000,1001")
