@@ -179,6 +179,24 @@ test "a log is told in the order that it was taken, or else with a warning" (
   })
 }
 
+test "a log whose clock never goes back is told in the order that it was taken, from either end" (
+  readings: List<(Bool, u8)>,
+) with scenarios {
+  with_tool(() => {
+    log = log_of(
+      readings.map(((is_later, value)) => (if is_later { Tick.later } else { Tick.same }, value))
+    )
+    truth = chronicle_of(log, " --no-sort").stdout
+    expect chronicle_of(log) == CommandResult { stdout: truth }
+
+    told = chronicle_of(log.reversed())
+    expect told.stdout == truth
+    expect told.stderr
+      == if readings.all(reading => reading.0) { "" } else { taken_as_newest_first }
+    expect chronicle_of(log.reversed(), " --newest-first") == CommandResult { stdout: truth }
+  })
+}
+
 test "--decimal says what 1.200 means" with scenarios {
   with_tool(() => {
     input = "a;b;c\n1.200;900;0\n950;900;0"
