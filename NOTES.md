@@ -9,9 +9,6 @@
   whose column was chosen first, so that an even swap and its return undo each other.
 - **Which change counts when a dog passes by way of a tie?** Only the last step's. So if Gas goes 0, 10,
   10 and Power goes 10, 10, 9, Power is on top. It could be the change since they last differed.
-- **Should rows be refused when their order is a guess?** They're drawn, with a warning. So a
-  newest-first file with two rows a day needs `--newest-first`, and the night that the clocks go back
-  needs `--no-sort`.
 - **Should units be converted, or a mix of them refused?** They're dropped, so 50% is 50, which is
   above 0.6, and $5 is level with £5.
 - **Should a file with no row of names be refused?** Its first row becomes the dogs' names, since 2023,
@@ -48,8 +45,10 @@
   A timestamp may leave out its seconds, its minutes or its offset, which is then UTC's. Otherwise the
   rows keep the file's order, or its reverse with `--newest-first`, as rows with equal dates do. Rows
   are evenly spaced either way. `--no-sort` turns the sorting off.
-- Standard error gives a warning, with a line, if sorting does anything but reverse a file of distinct
-  dates, or if only some of the dates are ISO ones (unless all are whole numbers).
+- Without `--newest-first` or `--no-sort`, a file whose ISO dates never rise, and end earlier than they
+  began, is reversed whole, equal dates included. If any were equal, standard error says so.
+- Any other doubtful order is drawn, with a warning that gives a line: if sorting does anything but
+  reverse distinct dates, or if only some of the dates are ISO ones (unless all are whole numbers).
 - Dogs that are level keep their places, and their leashes show as stripes. A crossing is dated by
   the first row in which the passer is ahead. Dogs that start level part without crossing.
 - The rose is tightened with the braid's ends held, so nothing slips away through its clasp.

@@ -17,6 +17,11 @@ If you name no columns, it takes the first three that hold numbers. `--help` has
   and "Summe" are walked like any other date. So is a row that says Total in some other column than
   the dates', which `--date` chooses. If the rows are only numbered, just a column with no name, or one
   that's otherwise blank, can mark a summary. A summary's quotation marks still have to be valid CSV.
+- **A newest-first file is turned round,** equal dates included, if every date is an ISO one, none is
+  later than the one above it, and the last is earlier than the first. Rows that are left out don't
+  count. So use `--newest-first` if the dates are all equal, or aren't all ISO ones, or one is out of
+  place. If the days fall but each day's rows run forward, they come out backward within the day, and
+  only putting the time in the date mends that. `--no-sort` keeps the file's order.
 
 ## Reading the window
 - **The braid** climbs from the walker's fist, one row at a time, with higher values to the right.

@@ -30,7 +30,7 @@ data Options {
   file: cli.FileOrDash?,
   columns: List<Text>,  // three of its columns (the first three of numbers, if none are named)
   date: Text?,  // the column that holds the dates
-  newest_first: Bool,  // the file starts with its latest row (distinct ISO dates don't need this)
+  newest_first: Bool,  // the file starts with its latest row (falling ISO dates don't need this)
   no_sort: Bool,  // don't sort the rows by their ISO dates
   decimal: DecimalMark?,  // the file's decimal mark, if its numbers don't show it
   title: Text = "The Window of Three Leashes",  // the words carved below the window

@@ -94,8 +94,8 @@ test "rows aren't put in a wrong order without a word" with scenarios {
   with_tool(() => {
     sorted = "is out of order, so the rows were sorted by date. If that's wrong, see --newest-first and --no-sort"
     (dates, warning) = each(
-      // Newest first, with two readings a day.
-      ("2025-01-02,2025-01-02,2025-01-01,2025-01-01", "line 4: \"2025-01-01\" {sorted}"),
+      // Newest first, with two readings a day, and one that was added at the end.
+      ("2025-01-02,2025-01-02,2025-01-01,2025-01-01,2025-01-03", "line 4: \"2025-01-01\" {sorted}"),
       // Newest first, with a row that has no date.
       ("2025-02,2025-01,Balance", "line 4: \"Balance\" isn't an ISO date, so no rows were sorted"),
       // The clocks go back.
@@ -125,6 +125,18 @@ test "a newest-first file with two rows a day gets only its own crossings" with 
         """,
       stderr: taken_as_newest_first,
     }
+  })
+}
+
+test "falling dates aren't taken as newest first against an option" with scenarios {
+  with_tool(() => {
+    lines: List<Text> = ["2025-01-02,1,5,9", "2025-01-02,6,5,9", "2025-01-01,6,5,9"]
+    expect chronicle_of(lines, " --no-sort") == CommandResult {
+      stdout: "* 2025-01-02: a overtakes b, passing over\n1 crossing, 1 left in the rose (*)\n",
+    }
+
+    expect chronicle_of(lines.reversed(), " --newest-first").stderr
+      .starts_with("leashes: line 2: \"2025-01-01\" is out of order")
   })
 }
 

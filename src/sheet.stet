@@ -17,10 +17,12 @@ pub data Sheet {
 } where names.size == 3, rows.size >= 2, dates.size == rows.size
 
 // Why the rows may not be in the order that they happened.
-pub type Doubt = sorted(line: Int, date: Text) | unsorted(line: Int, date: Text)
+pub type Doubt = reversed | sorted(line: Int, date: Text) | unsorted(line: Int, date: Text)
 
 pub fn Doubt.message(self) -> Text {
   match self {
+    :reversed =>
+      "the file was taken as newest first, equal dates included. If that's wrong, see --no-sort"
     :sorted(line, date) => "line {line}: \"{date}\" is out of order, so the rows were sorted by date. If that's wrong, see --newest-first and --no-sort"
     :unsorted(line, date) => "line {line}: \"{date}\" isn't an ISO date, so no rows were sorted"
   }
@@ -317,7 +319,7 @@ fn Entry.time(self) -> Instant { @instant else panic("every date was read") }
 
 // Keeps the rows' order, or reverses it, if the dates plainly call for that. Anything else is a
 // guess, since dates can repeat, or go back with the clocks, so then it returns its doubt.
-fn sort_by_date(edit entries: List<Entry>) -> Doubt? {
+fn sort_by_date(edit entries: List<Entry>, is_reversed_already: Bool) -> Doubt? {
   if entries.first_where(entry => entry.instant is none) is some(undated) {
     // In a count of steps, those with four digits only look like years.
     is_count = entries.all(entry => entry.date.to_int() is not none)
@@ -328,6 +330,11 @@ fn sort_by_date(edit entries: List<Entry>) -> Doubt? {
   steps = List.filled_by(entries.size - 1, at => at + 1)
   is_backward = steps.all(at => entries[at].time() < entries[at - 1].time())
   early = try steps.first_where(at => entries[at].time() < entries[at - 1].time())
+  if not is_reversed_already and steps.all(at => entries[at].time() <= entries[at - 1].time()) {
+    entries.reverse()
+    return if is_backward { none } else { Doubt.reversed }
+  }
+
   doubt = Doubt.sorted(entries[early].line, entries[early].date)
   entries.sort_by(entry => entry.time())
   if is_backward { none } else { doubt }
@@ -360,7 +367,7 @@ pub fn read_sheet(text: Str, choice: Choice) -> Sheet {
 
   if entries.size < 2 { fail Problem.too_few_rows }
   if choice.is_newest_first { entries.reverse() }
-  doubt = if choice.may_sort { sort_by_date(edit entries) } else { none }
+  doubt = if choice.may_sort { sort_by_date(edit entries, choice.is_newest_first) } else { none }
   Sheet {
     names: columns.map(column => copy grid.header[column]),
     dates: entries.map(entry => copy entry.date),

@@ -89,14 +89,16 @@ fn Stamp.written(self) -> Text {
   "{day}{@style.separator}{local.floor_mod(24).zero_pad(2)}{@style.ending}"
 }
 
-test "timestamps in any mix of styles are sorted, and equal ones keep their order" (
+test "timestamps in any mix of styles are sorted, and equal ones turn only with the whole file" (
   stamps: List<Stamp>,
   is_newest_first: Bool,
 ) {
   if stamps.size < 2 { return }
   var text = "date,a,b,c\n", order = List.filled_by(stamps.size, index => index)
   for index, stamp in stamps { text.add("{stamp.written()},{index},0,0\n") }
-  if is_newest_first { order.reverse() }
+  hours = stamps.map(stamp => stamp.hour)
+  only_falls = hours.reversed().is_sorted() and hours[hours.size - 1] < hours[0]
+  if is_newest_first or only_falls { order.reverse() }
   rows = order.sorted_by(i => stamps[i].hour).map(i => "{stamps[i].written()}: {i} 0 0")
   expect reading(text, Choice { is_newest_first }) == "a b c | {rows.join(" | ")}"
 }
