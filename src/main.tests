@@ -209,6 +209,15 @@ test "a log whose clock never goes back is told in the order that it was taken, 
   })
 }
 
+test "clock times under Time aren't taken for the dates under Day" with scenarios {
+  with_tool(() => {
+    input = "Day,Time,Gas,Power,Water\n2025-01-03,08:00,1,5,9\n2025-01-02,08:00,6,5,9\n2025-01-01,08:00,7,5,9\n"
+    expect run_command("- --show chronicle", input: input) == CommandResult {
+      stdout: "* 2025-01-03: Power overtakes Gas, passing under\n1 crossing, 1 left in the rose (*)\n",
+    }
+  })
+}
+
 test "--decimal says what 1.200 means" with scenarios {
   with_tool(() => {
     input = "a;b;c\n1.200;900;0\n950;900;0"
