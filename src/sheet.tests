@@ -432,3 +432,33 @@ test "a summary isn't walked when the dates only show once other summaries are g
   expect reading(text) == "a b c | 2025-01: 1 2 3 | 2025-02: 4 5 6"
   expect read_sheet(text, Choice {}).summary_lines == [4, 5, 6]
 }
+
+// What a Time column can hold that isn't a date.
+table TimeOfDay | written: Str {
+  minutes       | "08:00"
+  seconds       | "23:59:59"
+  american      | "8:30 pm"
+  military      | "2300"
+  word          | "morning"
+  blank         | ""
+}
+
+test "a Time column with no dates changes nothing beside a Day column of ISO dates" (
+  rows: List<(Place, TimeOfDay)>,
+  prefix: DayPrefix,
+  is_time_first: Bool,
+) {
+  var plain = "Day,a,b,c", timed = if is_time_first { "TIME,Day,a,b,c" } else { "Day,a,b,c,Time" }
+  for index, (day, time) in rows {
+    line = "{prefix.written}{day},{index},0,0"
+    plain.add("\n{line}")
+    timed.add(if is_time_first { "\n{time.written},{line}" } else { "\n{line},{time.written}" })
+  }
+
+  expect reading(timed) == reading(plain)
+}
+
+table DayPrefix | written: Str {
+  extended      | "2025-01-0"
+  basic         | "2025010"
+}
