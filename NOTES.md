@@ -41,6 +41,8 @@
 - Without `--date`, the dates come from a column named like a time (Date, Year, Month and so on), or
   else from one in which most rows have their own ISO date, or else from the first column of text, or
   else they are row numbers. Numbers under any such name but Date or Year give way to the ISO column.
+- A Time column with no ISO date gives way to a Day column in which most filled cells are ISO dates,
+  even repeated ones. A bare 2300 doesn't count as a date there. The times aren't used for sorting.
 - If every date is an ISO year, month, day or timestamp, the rows are sorted by it, to the nanosecond.
   A timestamp may leave out its seconds, its minutes or its offset, which is then UTC's. Otherwise the
   rows keep the file's order, or its reverse with `--newest-first`, as rows with equal dates do. Rows

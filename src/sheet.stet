@@ -183,6 +183,18 @@ fn Grid.holds_dates(self, column: Int) -> Bool {
   2 * dates.size > @records.size
 }
 
+// A bare 2300 may be a time or an amount, though ISO would read it as a year.
+fn is_plain_date(cell: Str) -> Bool {
+  (cell.to_int() is none or cell.size == "20250101".size) and instant_of(cell) is not none
+}
+
+// Whether it's called Day, and most of its cells are ISO dates, which may repeat.
+fn Grid.is_day_of_dates(self, column: Int) -> Bool {
+  @header[column].equals_no_case_ascii("day")
+    and 2 * @records.count(record => is_plain_date(record.cells[column]))
+      > @records.count(record => not is_missing(record.cells[column]))
+}
+
 fn Grid.free_columns(self, taken: [Int]) -> List<Int> {
   List.filled_by(@header.size, column => column).filter(column => not taken.has(column))
 }
@@ -193,8 +205,16 @@ fn Grid.guess_date_column(self, taken: [Int]) -> Int? {
   for heading in time_headings {
     if free.first_where(column => @header[column].equals_no_case_ascii(heading)) is some(found) {
       // Numbers under Day or T may be daytime electricity or a temperature.
-      if heading == "date" or heading == "year" or not @holds_numbers(found) { return found }
-      return free.first_where(column => @holds_dates(column)) else found
+      may_be_amounts = heading != "date" and heading != "year" and @holds_numbers(found)
+      if may_be_amounts and free.first_where(column => @holds_dates(column)) is some(dates) {
+        return dates
+      }
+
+      if heading == "time" and not @records.any(record => is_plain_date(record.cells[found])) {
+        return free.first_where(column => @is_day_of_dates(column)) else found
+      }
+
+      return found
     }
   }
 

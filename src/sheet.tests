@@ -462,3 +462,15 @@ table DayPrefix | written: Str {
   extended      | "2025-01-0"
   basic         | "2025010"
 }
+
+test "Time is kept if it has an ISO date, or if Day has none" {
+  (day, early, late) = each(
+    ("2025-01-01", "2025-01-01T08:00", "2025-01-01T09:00"),
+    ("2025-01-01", "2025-01-01T08:00", "09:00"),
+    ("Mon", "08:00", "09:00"),
+    ("1500", "08:00", "09:00"),
+    ("", "08:00", "09:00"),
+  )
+  expect reading("Day,Time,a,b,c\n{day},{early},1,2,3\n{day},{late},4,5,6")
+    == "a b c | {early}: 1 2 3 | {late}: 4 5 6"
+}
