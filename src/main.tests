@@ -218,6 +218,16 @@ test "clock times under Time aren't taken for the dates under Day" with scenario
   })
 }
 
+test "0.45 isn't taken for a dive between 40% and 50%" with scenarios {
+  with_tool(() => {
+    input = "Month,Sofa,Garden,Pub\n2025-01,40%,30%,10%\n2025-02,0.45,30%,0\n2025-03,50%,30%,10%\n"
+    expect run_command("- --show chronicle", input: input) == CommandResult {
+      exit_code: 1,
+      stderr: "leashes: line 3: \"0.45\" under Sofa isn't in the same unit as a cell above it\n",
+    }
+  })
+}
+
 test "--decimal says what 1.200 means" with scenarios {
   with_tool(() => {
     input = "a;b;c\n1.200;900;0\n950;900;0"
