@@ -474,3 +474,52 @@ test "Time is kept if it has an ISO date, or if Day has none" {
   expect reading("Day,Time,a,b,c\n{day},{early},1,2,3\n{day},{late},4,5,6")
     == "a b c | {early}: 1 2 3 | {late}: 4 5 6"
 }
+
+table Price   | written: Str | sign: Str {
+  bare        | "0.45"       | ""
+  bare_debt   | "(7)"        | ""
+  zero        | "0"          | ""
+  minus_zero  | "-0.00"      | ""
+  percent     | "40%"        | "%"
+  no_percent  | "0 %"        | "%"
+  dollars     | "-$5"        | "$"
+  dollar_debt | "($5)"       | "$"
+  no_pounds   | "£0"         | "£"
+  euros       | "5 €"        | "€"
+  yen         | "¥-5"        | "¥"
+  rupees      | "₹5"         | "₹"
+  unknown     | "NA"         | ""
+}
+
+fn clashes(one: Price, other: Price) -> Bool {
+  (one.sign != "" and other.sign != "" and one.sign != other.sign)
+    or (one.sign == "%" and other is :bare | :bare_debt)
+    or (other.sign == "%" and one is :bare | :bare_debt)
+}
+
+test "a file is refused at the first chosen cell whose unit clashes with one above it, and only then" (
+  usual: [Price; 4],
+  changes: List<(Place, Column, Price)>,
+  is_newest_first: Bool,
+) {
+  var rows = List.filled(6, usual)
+  for (row, column, price) in changes { rows[row][column] = price }
+  text = "a,b,c,d\n" + rows.map(row => row.map(price => copy price.written).join(",")).join("\n")
+  choice = Choice { columns: ["a", "b", "c"], is_newest_first }
+  for at, row in rows {
+    for column in 0..3 {
+      if rows[..at].any(above => clashes(above[column], row[column])) {
+        expect reading(text, choice)
+          == "line {at + 2}: \"{row[column].written}\" under {headings[column]} isn't in the same unit as a cell above it"
+        return
+      }
+    }
+  }
+
+  whole_rows = rows.count(row => not row[..3].has(:unknown))
+  if whole_rows >= 2 {
+    expect read_sheet(text, choice).rows.size == whole_rows
+  } else {
+    expect read_sheet(text, choice) fails :too_few_rows
+  }
+}
