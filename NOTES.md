@@ -9,8 +9,6 @@
   whose column was chosen first, so that an even swap and its return undo each other.
 - **Which change counts when a dog passes by way of a tie?** Only the last step's. So if Gas goes 0, 10,
   10 and Power goes 10, 10, 9, Power is on top. It could be the change since they last differed.
-- **Should units be converted, or a mix of them refused?** They're dropped, so 50% is 50, which is
-  above 0.6, and $5 is level with £5.
 - **Should a file with no row of names be refused?** Its first row becomes the dogs' names, since 2023,
   2024 and 2025 could be names.
 
@@ -29,6 +27,10 @@
 ## Other rules
 - Numbers are compared exactly, as written. They may have a currency or percent sign, thousands in
   threes, an accountant's brackets, or an exponent up to ±324.
+- A chosen column is refused if it holds two different signs (of currency or percent), or a percent
+  sign and a bare number other than zero, even in a row with a missing value. The message gives the
+  first cell that clashes with one above it. Different columns may have different signs, and are
+  compared as written, so 50% in one is above 0.6 in another.
 - Cells may be separated by commas, semicolons, tabs or bars. With semicolons, a comma in any chosen
   cell makes the comma the decimal mark. Otherwise it's the point. `--decimal` overrides both. Without
   it, a file that isn't separated by commas is refused if its chosen cells all fit either mark and would

@@ -63,8 +63,9 @@ on that check, or on any other of its own, is only tested.
 
 The proofs begin after the CSV has been read, and end before anything is drawn or put in words. These
 are only tested:
-- Reading the CSV: its numbers in each notation, its decimal mark, missing values, summary rows, the
-  line of a mistake, finding the dates, and sorting by them, with a warning where the order is a guess.
+- Reading the CSV: its numbers in each notation, its decimal mark, mixed units, missing values, summary
+  rows, the line of a mistake, finding the dates, and sorting by them, with a warning where the order
+  is a guess.
 - All of the drawing, and the chronicle's words. Tests read the SVG back to check both scale bars,
   which leash is on top, each pane's colour, the carved dates, and that each petal has the date of the
   crossing beside it. They also follow the painted leashes, to check that the rose shows the braid's

@@ -32,6 +32,28 @@ fn without_unit(text: Str) -> Str {
   text.trim_suffix("%").trim()
 }
 
+// What the numbers in a column have shown of their unit so far.
+pub data Unit { sign: Text? = none, has_bare_number: Bool = false }
+
+// Takes in a number and the text that it was read from. Returns false if they can't all be in one
+// unit. Beside a percentage, a bare 0.45 may mean 45%, but zero is the same either way.
+pub fn Unit.admit(edit self, text: Str, number: Number) -> Bool {
+  sign: Str? = if text.has('%') {
+    "%"
+  } else {
+    currencies.first_where(currency => text.contains(currency))
+  }
+
+  if sign is some(new) {
+    if @sign is some(known) and known != new { return false }
+    @sign = new
+  } else if not number.digits.is_zero() {
+    @has_bare_number = true
+  }
+
+  not (@has_bare_number and @sign == "%")
+}
+
 // Returns whether the sign is a minus, and what follows it.
 fn split_sign(text: Str) -> (Bool, Str)? {
   if (text.strip_prefix("-") else text.strip_prefix("−")) is some(rest) { return (true, rest) }

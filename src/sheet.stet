@@ -3,7 +3,7 @@ import csv
 import unicode
 import zone
 import ./braid { Dog, Values }
-import ./number { DecimalMark, Number, read_number }
+import ./number { DecimalMark, Number, Unit, read_number }
 
 // The rows are oldest first, and count in units of 10 ^ `exponent`.
 pub data Sheet {
@@ -50,6 +50,7 @@ pub type Problem =
   | too_few_columns
   | too_few_rows
   | not_a_number(line: Int, column: Text, cell: Text)
+  | mixed_units(line: Int, column: Text, cell: Text)
   | unclear_mark(line: Int, column: Text, cell: Text)
 
 pub fn Problem.message(self) -> Text {
@@ -61,6 +62,8 @@ pub fn Problem.message(self) -> Text {
     :too_few_columns => "three columns of numbers are needed, under a row of names"
     :too_few_rows => "a walk needs at least two rows with all three values"
     :not_a_number(line, column, cell) => "line {line}: \"{cell}\" under {column} isn't a number"
+    :mixed_units(line, column, cell) =>
+      "line {line}: \"{cell}\" under {column} isn't in the same unit as a cell above it"
     :unclear_mark(line, column, cell) => "line {line}: \"{cell}\" under {column} can be read in two ways. Add --decimal point or --decimal comma"
   }
 }
@@ -321,15 +324,25 @@ fn instant_of(date: Str) -> Instant? {
 
 data Entry { line: Int, date: Text, instant: Instant?, numbers: List<Number> }
 
-// Returns none if a value is missing.
-fn Grid.numbers_in(self, record: Record, columns: [Int], mark: DecimalMark) -> List<Number>? {
+// Returns none if a value is missing. `units` has one for each of `columns`.
+fn Grid.numbers_in(
+  self,
+  record: Record,
+  columns: [Int],
+  mark: DecimalMark,
+  edit units: [Unit],
+) -> List<Number>? {
   var numbers = List<Number>()
-  for column in columns {
+  for at, column in columns {
     cell = record.cells[column]
     if is_missing(cell) { continue }
-    numbers.push(
+    number =
       read_number(cell, mark) else fail Problem.not_a_number(record.line, @header[column], cell)
-    )
+    if not units[at].admit(cell, number) {
+      fail Problem.mixed_units(record.line, @header[column], cell)
+    }
+
+    numbers.push(number)
   }
 
   if numbers.size == columns.size { numbers } else { none }
@@ -374,8 +387,9 @@ pub fn read_sheet(text: Str, choice: Choice) -> Sheet {
   mark = grid.decimal_mark(columns)
 
   var entries = List<Entry>(), incomplete_lines = List<Int>(), exponent = 0
+  var units = List.filled(columns.size, Unit {})
   for index, record in grid.records {
-    numbers = grid.numbers_in(record, columns, mark) else {
+    numbers = grid.numbers_in(record, columns, mark, edit units) else {
       incomplete_lines.push(record.line)
       continue
     }

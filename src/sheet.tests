@@ -133,22 +133,32 @@ test "damage never makes the reader panic" (position: u8, replacement: Text) {
 
 // An amount in hundredths, and one of the ways in which people write it.
 data Amount { cents: i32, notation: Notation }
-type Notation = plain | signed | grouped | dollars | euros | percent | accounts | scientific
+type Notation = plain | signed | grouped | sign_first | sign_last | accounts | scientific
 
-fn Amount.written(self, mark: DecimalMark) -> Text {
+// A column keeps to one of these.
+table Sign | written: Str {
+  dollars  | "$"
+  pounds   | "£"
+  euros    | "€"
+  percent  | "%"
+}
+
+fn Amount.written(self, mark: DecimalMark, sign: Sign) -> Text {
   (size, minus) = (Int(@cents).abs(), if @cents < 0 { "-" } else { "" })
   (point, between) = if mark == :point { (".", ",") } else { (",", ".") }
   fraction = "{point}{(size % 100).zero_pad(2)}"
   grouped = (size / 100).with_commas().replace(",", between) + fraction
+
+  // A currency comes first and can be left out. A percent sign does neither.
+  (before, after) = if sign == :percent { ("", "%") } else { (sign.written, "") }
   match @notation {
-    :plain => "{minus}{size / 100}{fraction}"
-    :signed => "{if @cents < 0 { "−" } else { "+" }}{size / 100}{fraction}"
-    :grouped => "{minus}{grouped}"
-    :dollars => "{minus}${grouped}"
-    :euros => "{minus}{grouped} €"
-    :percent => "{minus}{grouped}%"
-    :accounts => if @cents < 0 { "(£{grouped})" } else { "£{grouped}" }
-    :scientific => "{minus}{size}{point}0E-2"
+    :plain => "{minus}{size / 100}{fraction}{after}"
+    :signed => "{if @cents < 0 { "−" } else { "+" }}{size / 100}{fraction}{after}"
+    :grouped => "{minus}{grouped}{after}"
+    :sign_first => "{minus}{before}{grouped}{after}"
+    :sign_last => "{minus}{grouped} {sign.written}"
+    :accounts => if @cents < 0 { "({before}{grouped}{after})" } else { "{before}{grouped}{after}" }
+    :scientific => "{minus}{size}{point}0E-2{after}"
   }
 }
 
@@ -186,11 +196,11 @@ table Dialect | separator: Str | mark: DecimalMark {
 
 const headings: [Str; 4] = ["a", "b", "c", "d"]
 
-fn csv_of(lines: [Line], dialect: Dialect) -> Text {
+fn csv_of(lines: [Line], signs: [Sign; 4], dialect: Dialect) -> Text {
   var text = headings.join(dialect.separator)
   for line in lines {
     cells = List.filled_by(4, column => match line.cell(column) {
-      :amount(amount) => amount.written(dialect.mark)
+      :amount(amount) => amount.written(dialect.mark, signs[column])
       :missing(gap) => copy gap.written
       :mistake(mistake) => copy mistake.written
     })
@@ -208,13 +218,14 @@ fn csv_of(lines: [Line], dialect: Dialect) -> Text {
 
 test "each chosen cell is read exactly, left out or refused with its line" (
   lines: List<Line>,
+  signs: [Sign; 4],
   dialect: Dialect,
   first: Column,
   is_backward: Bool,
 ) {
   columns = [0, 1, 2].map(dog => (first + if is_backward { -dog } else { dog }).floor_mod(4))
   choice = Choice { columns: columns.map(column => copy headings[column]) }
-  text = csv_of(lines, dialect)
+  text = csv_of(lines, signs, dialect)
   var rows = List<List<Int>>(), left_out = List<Int>()
   for index, line in lines {
     var row = List<Int>()
