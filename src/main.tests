@@ -228,6 +228,16 @@ test "0.45 isn't taken for a dive between 40% and 50%" with scenarios {
   })
 }
 
+test "a file with no names doesn't lose its first row to them" with scenarios {
+  with_tool(() => {
+    input = "2025-01,90,60,30\n2025-02,50,61,31\n2025-03,70,62,32\n"
+    expect run_command("- --show chronicle", input: input) == CommandResult {
+      exit_code: 1,
+      stderr: "leashes: the file needs a row of names, but its first row has only numbers and dates. If those are the names, name three columns\n",
+    }
+  })
+}
+
 test "--decimal says what 1.200 means" with scenarios {
   with_tool(() => {
     input = "a;b;c\n1.200;900;0\n950;900;0"
