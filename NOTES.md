@@ -9,8 +9,6 @@
   whose column was chosen first, so that an even swap and its return undo each other.
 - **Which change counts when a dog passes by way of a tie?** Only the last step's. So if Gas goes 0, 10,
   10 and Power goes 10, 10, 9, Power is on top. It could be the change since they last differed.
-- **Should a file with no row of names be refused?** Its first row becomes the dogs' names, since 2023,
-  2024 and 2025 could be names.
 
 ## Rules that must always hold
 1. Every crossing is a real overtaking, and every overtaking is a crossing. A tie isn't one.

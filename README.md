@@ -22,6 +22,10 @@ If you name no columns, it takes the first three that hold numbers. `--help` has
   count. So use `--newest-first` if the dates are all equal, or aren't all ISO ones, or one is out of
   place. If the days fall but each day's rows run forward, they come out backward within the day, and
   only putting the time in the date mends that. `--no-sort` keeps the file's order.
+- **A file with no row of names is refused,** if every cell of its first row is a number or an ISO
+  date. If those really are the names, name three columns. A blank cell is neither, so
+  `,2023,2024,2025` is a row of names. But so is a first row of data that has a blank, an NA, a word or
+  a date such as 1/2/25, and that row isn't walked.
 
 ## Reading the window
 - **The braid** climbs from the walker's fist, one row at a time, with higher values to the right.
@@ -63,9 +67,10 @@ on that check, or on any other of its own, is only tested.
 
 The proofs begin after the CSV has been read, and end before anything is drawn or put in words. These
 are only tested:
-- Reading the CSV: its numbers in each notation, its decimal mark, mixed units, missing values, summary
-  rows, the line of a mistake, finding the dates, and sorting by them, with a warning where the order
-  is a guess.
+- Reading the CSV: its row of names, its numbers in each notation, its decimal mark, mixed units,
+  missing values, the line of a mistake, finding the dates, and sorting or reversing by them, with a
+  warning where the order is a guess.
+- That a summary row never makes or undoes a crossing. A test reads files with and without them.
 - All of the drawing, and the chronicle's words. Tests read the SVG back to check both scale bars,
   which leash is on top, each pane's colour, the carved dates, and that each petal has the date of the
   crossing beside it. They also follow the painted leashes, to check that the rose shows the braid's

@@ -45,6 +45,7 @@ pub data Choice {
 
 pub type Problem =
   | bad_csv(csv.ParseError)
+  | no_names
   | no_such_column(name: Text, header: List<Text>)
   | repeated_column(name: Text)
   | too_few_columns
@@ -56,6 +57,7 @@ pub type Problem =
 pub fn Problem.message(self) -> Text {
   match self {
     :bad_csv(error) => "{error}"
+    :no_names => "the file needs a row of names, but its first row has only numbers and dates. If those are the names, name three columns"
     :no_such_column(name, header) =>
       "no column is called \"{name}\". There are: {header.join(", ")}"
     :repeated_column(name) => "\"{name}\" was chosen twice, and a dog can't race itself"
@@ -91,15 +93,27 @@ data Grid {
   mark: DecimalMark?,
 }
 
-fn read_grid(text: Str, mark: DecimalMark?) -> Grid {
+// Unless it's given, the decimal mark isn't known yet, so either will do.
+fn is_data(cell: Str, mark: DecimalMark?) -> Bool {
+  read_number(cell, mark else :point) is not none
+    or read_number(cell, mark else :comma) is not none
+    or instant_of(cell) is not none
+}
+
+fn read_grid(text: Str, choice: Choice) -> Grid {
   separator = csv.guess_separator(text)
   repaired =
     csv.repair(text, separator, csv.Leniency { trim_around_quotes: true, allow_lone_cr: true })
-  header = csv.named_reader(repaired, separator).names.map(name => copy unicode.trim(name))
-
-  // Unlike a named reader, this one lets a summary row have any number of cells.
   var reader = csv.reader(repaired, separator), records = List<Record>()
-  _ = reader.next()
+  if not reader.next() { fail Problem.too_few_rows }
+  header = reader.row.map(name => copy unicode.trim(name))
+  if choice.columns.is_empty() and header.all(cell => is_data(cell, choice.mark)) {
+    fail Problem.no_names
+  }
+
+  // A named reader refuses repeated names. It would refuse a short summary row too, so it stops
+  // here.
+  _ = csv.named_reader(repaired, separator)
   while reader.next() {
     record = Record {
       line: reader.line,
@@ -117,7 +131,7 @@ fn read_grid(text: Str, mark: DecimalMark?) -> Grid {
     records.push(record)
   }
 
-  Grid { header, records, separator, mark }
+  Grid { header, records, separator, mark: choice.mark }
 }
 
 fn is_missing(cell: Str) -> Bool {
@@ -374,7 +388,7 @@ fn sort_by_date(edit entries: List<Entry>, is_reversed_already: Bool) -> Doubt? 
 }
 
 pub fn read_sheet(text: Str, choice: Choice) -> Sheet {
-  var grid = read_grid(text, choice.mark) catch error { fail Problem.bad_csv(error) }
+  var grid = read_grid(text, choice) catch csv.ParseError(error) { fail Problem.bad_csv(error) }
   if grid.records.size < 2 { fail Problem.too_few_rows }
   named = grid.named_columns(choice.columns)
   named_date: Int? = if choice.date is some(name) { grid.column_called(name) } else { none }
