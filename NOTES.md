@@ -1,14 +1,11 @@
 # Notes
 
 ## Open questions about the spec
-- **How tight is "pulled tight"?** The shortest braid with the same tangle can need crossings that
-  never happened. (Six crossings in which two of the dogs never meet can equal four in which they
-  meet twice.) The spec asks for "the tangle that really happened, with its dates", so the rose holds
-  only real crossings, and is sometimes longer than that shortest braid.
-- **Who is on top when both dogs changed by the same amount?** The spec doesn't say. It's the dog
-  whose column was chosen first, so that an even swap and its return undo each other.
-- **Which change counts when a dog passes by way of a tie?** Only the last step's. So if Gas goes 0, 10,
-  10 and Power goes 10, 10, 9, Power is on top. It could be the change since they last differed.
+- **Should clock times under Time give way to ISO dates under any name?** Only Day wins over them, so
+  a file with Billed and Time is dated by its times, unsorted, until `--date Billed` is given.
+- **Should Total in some other column than the dates' make a summary?** It doesn't, since a file may
+  say Total in every row. So under Year and Month, a Total in Month is walked unless `--date Month` is
+  given. But if the rows are only numbered, a column with no name stands in for the dates.
 
 ## Rules that must always hold
 1. Every crossing is a real overtaking, and every overtaking is a crossing. A tie isn't one.
@@ -45,14 +42,19 @@
   even repeated ones. A bare 2300 doesn't count as a date there. The times aren't used for sorting.
 - If every date is an ISO year, month, day or timestamp, the rows are sorted by it, to the nanosecond.
   A timestamp may leave out its seconds, its minutes or its offset, which is then UTC's. Otherwise the
-  rows keep the file's order, or its reverse with `--newest-first`, as rows with equal dates do. Rows
-  are evenly spaced either way. `--no-sort` turns the sorting off.
+  rows keep the file's order, or its reverse with `--newest-first`, as rows with equal dates do unless
+  the next rule applies. Rows are evenly spaced either way. `--no-sort` turns the sorting off.
 - Without `--newest-first` or `--no-sort`, a file whose ISO dates never rise, and end earlier than they
   began, is reversed whole, equal dates included. If any were equal, standard error says so.
 - Any other doubtful order is drawn, with a warning that gives a line: if sorting does anything but
   reverse distinct dates, or if only some of the dates are ISO ones (unless all are whole numbers).
 - Dogs that are level keep their places, and their leashes show as stripes. A crossing is dated by
   the first row in which the passer is ahead. Dogs that start level part without crossing.
+- After equal changes, the dog whose column was chosen first is on top, so that an even swap and its
+  return undo each other.
+- After a tie, only the last step's change counts. So if Gas goes 0, 10, 10 and Power goes 10, 10, 9,
+  Power is on top.
+- The rose holds only real crossings, even where a shorter braid has the same tangle.
 - The rose is tightened with the braid's ends held, so nothing slips away through its clasp.
 - Only an outright winner is crowned.
 - Whatever the input, `--out` replaces only an empty file, or one that holds a single window or

@@ -78,5 +78,6 @@ are only tested:
 - That `--out` replaces only a window, a chronicle or an empty file, whatever the input and through
   links too, and that a run that fails or is killed leaves no half-written file.
 
-A window that you've edited inside is still a window, so `--out` replaces it. Nothing stops the shell's
-own `>` or `>>` from writing to the CSV.
+A window or a chronicle whose words you've changed still counts as one, so `--out` replaces it. It looks
+at the file just before it saves, and takes no lock. Nothing stops the shell's own `>` or `>>` from
+writing to the CSV.
