@@ -1,7 +1,9 @@
 #!/bin/sh
 # Tries the ways in which a real shell and disk can point --out at a CSV.
 set -eu
-"$PROGRAM" --show sample > original.csv
+
+# It starts with a blank line, so that it still has its names once a line has been read.
+{ echo; "$PROGRAM" --show sample; } > original.csv
 
 refuses() {
   rm -f bills.csv soft.csv hard.csv
