@@ -1,11 +1,11 @@
 # Notes
 
 ## Open questions about the spec
-- **Should clock times under Time give way to ISO dates under any name?** Only Day wins over them, so
-  a file with Billed and Time is dated by its times, unsorted, until `--date Billed` is given.
-- **Should Total in some other column than the dates' make a summary?** It doesn't, since a file may
-  say Total in every row. So under Year and Month, a Total in Month is walked unless `--date Month` is
-  given. But if the rows are only numbered, a column with no name stands in for the dates.
+- **Should a date that's too long for a period be refused even outside the span?** It isn't, since the
+  file is cut before it's gathered. So `--by month --from 2025` walks a file that has only yearly rows
+  before 2025. An unreadable date is refused wherever it is.
+- **Do cells outside the span count towards a written mean's decimals?** They do, as they do for the
+  decimal mark, so a period's mean is written alike whatever the span.
 
 ## Rules that must always hold
 1. Every crossing is a real overtaking, and every overtaking is a crossing. A tie isn't one.
@@ -18,6 +18,8 @@
 7. The same file and seed always give the same window, and making it never harms my file.
 8. `--out` never destroys a file that isn't a window or a chronicle.
 9. A summary row never makes or undoes a crossing.
+10. With `--by`, every filled cell in the span belongs to exactly one period, and no cell outside it does.
+11. Rounding never makes or hides a crossing, or changes who is on top.
 
 ## Other rules
 - Numbers are compared exactly, as written. They may have a currency or percent sign, thousands in
@@ -30,8 +32,8 @@
   cell makes the comma the decimal mark. Otherwise it's the point. `--decimal` overrides both. Without
   it, a file that isn't separated by commas is refused if its chosen cells all fit either mark and would
   differ, as with 1.200 among whole numbers.
-- A row in which a chosen cell is blank, NA, N/A, NaN or null is left out, and standard error says so.
-  Two whole rows are needed.
+- A chosen cell that's blank, NA, N/A, NaN or null is missing. Without `--by`, its row is left out, and
+  standard error says so, unless there's a span and the row isn't dated inside it. Two steps are needed.
 - A file is read as if its summary rows (see README.md) weren't there, even with `--no-sort`. They may
   have any number of cells, and have no say in the columns, the decimal mark, the order or the row
   numbers. Standard error counts them, on a line of their own.
@@ -40,6 +42,7 @@
   else they are row numbers. Numbers under any such name but Date or Year give way to the ISO column.
 - A Time column with no ISO date gives way to a Day column in which most filled cells are ISO dates,
   even repeated ones. A bare 2300 doesn't count as a date there. The times aren't used for sorting.
+  Under any name but Day, such as Billed, the dates need `--date` to win over Time.
 - If every date is an ISO year, month, day or timestamp, the rows are sorted by it, to the nanosecond.
   A timestamp may leave out its seconds, its minutes or its offset, which is then UTC's. Otherwise the
   rows keep the file's order, or its reverse with `--newest-first`, as rows with equal dates do unless
@@ -48,6 +51,22 @@
   began, is reversed whole, equal dates included. If any were equal, standard error says so.
 - Any other doubtful order is drawn, with a warning that gives a line: if sorting does anything but
   reverse distinct dates, or if only some of the dates are ISO ones (unless all are whole numbers).
+- With `--by`, `--from`, `--to` or `--date-order`, there has to be a date column, and every row with a
+  chosen value needs a date that can be read, even outside the span. The first that has none is
+  refused, with its line and text. A row with no chosen value may have any date.
+- A date that `--date-order` reads counts as an ISO one in every rule, from finding the row of names to
+  sorting. It has the same separator twice, and one or two digits for its day, month and hour.
+- The file is read, checked and ordered whole, then cut to the span, then gathered. So a warning about
+  the order may give a line outside the span.
+- A row is in the span, or in a period, if all of its written date is. A timestamp belongs to the day
+  written in it, whatever its offset, and even at 24:00. 2025-W10 and 2025-Q1 date steps, but aren't
+  read as dates, in the file or after `--from` and `--to`.
+- With `--by`, each column is gathered from its own filled cells, so a row with any chosen value counts,
+  towards "newest first" too. `last` is the column's last filled cell in the rows' order. A period with
+  values for only one or two columns is left out, and standard error says so. One with none is skipped.
+- A mean is exact, except where it's written under a dog: there it has two more decimals than any chosen
+  cell, with halves away from zero and no trailing zeros. The scale's marks are no finer than that.
+- Every window has a key to its panes' colours, and its inscription says what `--by` took.
 - Dogs that are level keep their places, and their leashes show as stripes. A crossing is dated by
   the first row in which the passer is ahead. Dogs that start level part without crossing.
 - After equal changes, the dog whose column was chosen first is on top, so that an even swap and its
@@ -60,4 +79,6 @@
 - Whatever the input, `--out` replaces only an empty file, or one that holds a single window or
   chronicle with nothing before or after it. It refuses any other, even a sample's CSV or a chronicle
   with a line added, and there's no `--force`. It writes to pipes, devices and `/dev/stdout`.
-- The exit code is 1 for a file that can't be read, used or written, and 2 for a bad command line.
+- The exit code is 1 for a file that can't be read, used or written, and 2 for a bad command line. That
+  includes `--take` without `--by`, `--by` with `--no-sort`, a DATE that's malformed or impossible, and a
+  span that ends before it begins.
