@@ -31,7 +31,8 @@ If you name no columns, it takes the first three that hold numbers. `--help` has
 - **The braid** climbs from the walker's fist, one row at a time, with higher values to the right.
   Where two leashes cross, the dog whose value changed more is on top.
 - **The panes** on the right have the leader's colour (ruby, sapphire or emerald), and each lasts as
-  long as that lead does. Those on the left show who is last (amber, amethyst or citrine).
+  long as that lead does. Those on the left show who is last (amber, amethyst or citrine). A key
+  below the inscription says whose each colour is.
 - **The dogs** are in their finishing order, above their last values.
 - **The rose** is the braid pulled tight and bent into a ring, clockwise from the clasp, with the
   leader on the inside. Each crossing's date is in the petal beside it. Pulling can slide one crossing
@@ -72,7 +73,7 @@ are only tested:
   warning where the order is a guess.
 - That a summary row never makes or undoes a crossing. A test reads files with and without them.
 - All of the drawing, and the chronicle's words. Tests read the SVG back to check both scale bars,
-  which leash is on top, each pane's colour, the carved dates, and that each petal has the date of the
+  which leash is on top, each pane's colour, the key, the carved dates, and that each petal has the date of the
   crossing beside it. They also follow the painted leashes, to check that the rose shows the braid's
   tangle. Others check that the curves cross only where the data does.
 - That `--out` replaces only a window, a chronicle or an empty file, whatever the input and through

@@ -389,6 +389,23 @@ test "--out replaces its own output, whatever words are in it" (words: Text) wit
   })
 }
 
+test "--out replaces a window from before there was a key" with scenarios {
+  with_tool(() => {
+    write_file(
+      "story",
+      """
+        <svg xmlns="http://www.w3.org/2000/svg" viewBox="0 0 1200 3844" width="1200" height="3844">
+        <text x="600" y="3794.6" font-size="20" fill="#a99e8a" text-anchor="middle">◆ marks a crossing that holds fast when the braid is pulled tight in the rose.</text>
+
+        </svg>
+
+        """,
+    )
+    expect run_command("bills.csv -o story") == CommandResult {}
+    expect read_file("story") == run_command("bills.csv").stdout
+  })
+}
+
 test "a kill, a power cut or a failing disk leaves the CSV whole, and --out old or new"
     with scenarios {
   with_tool(() => {

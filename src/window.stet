@@ -2,6 +2,7 @@
 import markup
 import random { Rng }
 import ./dogs { draw_dogs }
+import ./key { draw_key, key_height }
 import ./lancet { Lancet, bar_height }
 import ./paint {
   Lettering, centre, glass_left, glass_right, gold, jewel_gradients, lead, point, width,
@@ -63,6 +64,7 @@ fn frame(sill: F64) -> Html {
     """
 }
 
+// `is_window` knows a window by these, even one from an older version, so they have to stay last.
 const last_words = "◆ marks a crossing that holds fast when the braid is pulled tight in the rose."
 
 fn inscription(walk: Walk, title: Str, top: F64) -> Html {
@@ -85,7 +87,7 @@ pub fn draw_window(walk: Walk, title: Str, seed: Int) -> Text {
   var rng = random.new(seed)
   lancet = Lancet(walk, lancet_top)
   sill = lancet.bottom + bar_height + panel_height
-  height = sill + 310.0
+  height = sill + 330.0 + key_height
   picture: Html = """
     <svg xmlns="http://www.w3.org/2000/svg" viewBox="0 0 {width} {height}" width="{width}" height="{height}" font-family="Palatino, 'Palatino Linotype', Georgia, 'Liberation Serif', serif">
     <title>{title}</title>
@@ -99,6 +101,7 @@ pub fn draw_window(walk: Walk, title: Str, seed: Int) -> Text {
     {frame(sill)}
     {draw_rose(walk)}
     {lancet.dates(walk)}{lancet.lasting_marks(walk)}
+    {draw_key(walk.sheet, sill + 310.0)}
     {inscription(walk, title, sill + 120.0)}
     </svg>
 
