@@ -1,6 +1,7 @@
 import cli
 import io
 import system
+import ./calendar { DateOrder }
 import ./number { DecimalMark }
 import ./sample { sample_csv }
 import ./sheet { Choice, Sheet, read_sheet }
@@ -30,6 +31,7 @@ data Options {
   file: cli.FileOrDash?,
   columns: List<Text>,  // three of its columns (the first three of numbers, if none are named)
   date: Text?,  // the column that holds the dates
+  date_order: DateOrder?,  // read dates such as 31/01/2025, with their numbers in this order
   newest_first: Bool,  // the file starts with its latest row (falling ISO dates don't need this)
   no_sort: Bool,  // don't sort the rows by their ISO dates
   decimal: DecimalMark?,  // the file's decimal mark, if its numbers don't show it
@@ -45,6 +47,7 @@ Options is cli.Cli {
   file as "FILE",
   columns as "COLUMN",
   date as "--date COLUMN",
+  date_order as "--date-order ORDER",
   decimal as "--decimal",
   show as "--show",
   out as "-o --out"
@@ -111,6 +114,7 @@ fn load_sheet(text: Str, options: Options) -> Sheet {
     is_newest_first: options.newest_first,
     may_sort: not options.no_sort,
     mark: options.decimal,
+    order: options.date_order,
   }
 
   sheet = read_sheet(text, choice) catch problem { fail Failure { message: problem.message() } }

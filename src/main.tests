@@ -238,6 +238,20 @@ test "a file with no names doesn't lose its first row to them" with scenarios {
   })
 }
 
+test "--date-order says what 1/2/2025 means" with scenarios {
+  with_tool(() => {
+    lines: List<Text> = ["1/2/2025 9:05,1,5,9", "2/1/2025,6,5,9"]
+    expect chronicle_of(lines, " --date-order mdy").stdout
+      .starts_with("* 2025-02-01: a overtakes b")
+    expect chronicle_of(lines, " --date-order dmy").stdout
+      .starts_with("* 2025-02-01 09:05: b overtakes a")
+    expect chronicle_of(lines, " --date-order ymd") == CommandResult {
+      exit_code: 1,
+      stderr: "leashes: line 2: \"1/2/2025 9:05\" can't be read as a date. Give the order of its numbers with --date-order, or another column with --date\n",
+    }
+  })
+}
+
 test "--decimal says what 1.200 means" with scenarios {
   with_tool(() => {
     input = "a;b;c\n1.200;900;0\n950;900;0"

@@ -2,7 +2,7 @@
 import csv
 import unicode
 import ./braid { Dog, Values }
-import ./calendar { Instant, instant_of }
+import ./calendar { DateOrder, Instant, as_iso, instant_of }
 import ./number { DecimalMark, Number, Unit, read_number }
 
 // The rows are oldest first, and count in units of 10 ^ `exponent`.
@@ -41,7 +41,10 @@ pub data Choice {
   is_newest_first: Bool = false,
   may_sort: Bool = true,
   mark: DecimalMark? = none,
+  order: DateOrder? = none,
 } where columns.size == 0 or columns.size == 3
+
+fn Choice.needs_dates(self) -> Bool { @order is not none }
 
 pub type Problem =
   | bad_csv(csv.ParseError)
@@ -50,6 +53,8 @@ pub type Problem =
   | repeated_column(name: Text)
   | too_few_columns
   | too_few_rows
+  | no_dates
+  | not_a_date(line: Int, cell: Text)
   | not_a_number(line: Int, column: Text, cell: Text)
   | mixed_units(line: Int, column: Text, cell: Text)
   | unclear_mark(line: Int, column: Text, cell: Text)
@@ -63,6 +68,8 @@ pub fn Problem.message(self) -> Text {
     :repeated_column(name) => "\"{name}\" was chosen twice, and a dog can't race itself"
     :too_few_columns => "three columns of numbers are needed, under a row of names"
     :too_few_rows => "a walk needs at least two rows with all three values"
+    :no_dates => "no column of dates was found. Name one with --date"
+    :not_a_date(line, cell) => "line {line}: \"{cell}\" can't be read as a date. Give the order of its numbers with --date-order, or another column with --date"
     :not_a_number(line, column, cell) => "line {line}: \"{cell}\" under {column} isn't a number"
     :mixed_units(line, column, cell) =>
       "line {line}: \"{cell}\" under {column} isn't in the same unit as a cell above it"
@@ -91,7 +98,10 @@ data Grid {
   records: List<Record>,
   separator: csv.Separator,
   mark: DecimalMark?,
+  order: DateOrder?,
 }
+
+fn Grid.date_in(self, record: Record, column: Int) -> Text { as_iso(record.cells[column], @order) }
 
 // Unless it's given, the decimal mark isn't known yet, so either will do.
 fn is_data(cell: Str, mark: DecimalMark?) -> Bool {
@@ -107,7 +117,8 @@ fn read_grid(text: Str, choice: Choice) -> Grid {
   var reader = csv.reader(repaired, separator), records = List<Record>()
   if not reader.next() { fail Problem.too_few_rows }
   header = reader.row.map(name => copy unicode.trim(name))
-  if choice.columns.is_empty() and header.all(cell => is_data(cell, choice.mark)) {
+  if choice.columns.is_empty()
+      and header.all(cell => is_data(as_iso(cell, choice.order), choice.mark)) {
     fail Problem.no_names
   }
 
@@ -131,7 +142,7 @@ fn read_grid(text: Str, choice: Choice) -> Grid {
     records.push(record)
   }
 
-  Grid { header, records, separator, mark: choice.mark }
+  Grid { header, records, separator, mark: choice.mark, order: choice.order }
 }
 
 fn is_missing(cell: Str) -> Bool {
@@ -193,7 +204,7 @@ const time_headings: [Str; 11] = [
 fn Grid.holds_dates(self, column: Int) -> Bool {
   var dates = Set<Text>()
   for record in @records {
-    cell = record.cells[column]
+    cell = @date_in(record, column)
     if cell.to_int() is none and instant_of(cell) is not none { dates.add(cell) }
   }
 
@@ -208,7 +219,7 @@ fn is_plain_date(cell: Str) -> Bool {
 // Whether it's called Day, and most of its cells are ISO dates, which may repeat.
 fn Grid.is_day_of_dates(self, column: Int) -> Bool {
   @header[column].equals_no_case_ascii("day")
-    and 2 * @records.count(record => is_plain_date(record.cells[column]))
+    and 2 * @records.count(record => is_plain_date(@date_in(record, column)))
       > @records.count(record => not is_missing(record.cells[column]))
 }
 
@@ -227,7 +238,7 @@ fn Grid.guess_date_column(self, taken: [Int]) -> Int? {
         return dates
       }
 
-      if heading == "time" and not @records.any(record => is_plain_date(record.cells[found])) {
+      if heading == "time" and not @records.any(record => is_plain_date(@date_in(record, found))) {
         return free.first_where(column => @is_day_of_dates(column)) else found
       }
 
@@ -314,20 +325,47 @@ fn Grid.named_columns(self, names: [Text]) -> List<Int> {
   columns
 }
 
-data Entry { line: Int, date: Text, instant: Instant?, numbers: List<Number> }
+data Entry { line: Int, date: Text, instant: Instant?, numbers: List<Number?> }
 
-// Returns none if a value is missing. `units` has one for each of `columns`.
+fn Entry.filled(self) -> Int { @numbers.count(number => number is not none) }
+
+fn Entry.values(self, exponent: Int) -> Values {
+  [some(first), some(second), some(third)] = @numbers else panic("the row is whole")
+  Values {
+    first: first.in_units(exponent),
+    second: second.in_units(exponent),
+    third: third.in_units(exponent),
+  }
+}
+
+// The largest unit, up to 1, in which all of their numbers are whole.
+fn common_exponent(entries: [Entry]) -> Int {
+  var exponent = 0
+  for entry in entries {
+    for number in entry.numbers {
+      if number is some(filled) { exponent = min(exponent, filled.exponent) }
+    }
+  }
+
+  exponent
+}
+
+// A missing value is none. `units` has one for each of `columns`.
 fn Grid.numbers_in(
   self,
   record: Record,
   columns: [Int],
   mark: DecimalMark,
   edit units: [Unit],
-) -> List<Number>? {
-  var numbers = List<Number>()
+) -> List<Number?> {
+  var numbers = List<Number?>()
   for at, column in columns {
     cell = record.cells[column]
-    if is_missing(cell) { continue }
+    if is_missing(cell) {
+      numbers.push(none)
+      continue
+    }
+
     number =
       read_number(cell, mark) else fail Problem.not_a_number(record.line, @header[column], cell)
     if not units[at].admit(cell, number) {
@@ -337,7 +375,7 @@ fn Grid.numbers_in(
     numbers.push(number)
   }
 
-  if numbers.size == columns.size { numbers } else { none }
+  numbers
 }
 
 fn Entry.time(self) -> Instant { @instant else panic("every date was read") }
@@ -375,33 +413,40 @@ pub fn read_sheet(text: Str, choice: Choice) -> Sheet {
 
   date_column = named_date else grid.guess_date_column(named)
   columns = if named.is_empty() { grid.guess_value_columns(date_column) } else { named }
+  if choice.needs_dates() and date_column is none { fail Problem.no_dates }
   grid.check_mark_is_clear(columns)
   mark = grid.decimal_mark(columns)
 
-  var entries = List<Entry>(), incomplete_lines = List<Int>(), exponent = 0
+  var entries = List<Entry>(), incomplete_lines = List<Int>()
   var units = List.filled(columns.size, Unit {})
   for index, record in grid.records {
-    numbers = grid.numbers_in(record, columns, mark, edit units) else {
-      incomplete_lines.push(record.line)
-      continue
+    numbers = grid.numbers_in(record, columns, mark, edit units)
+    date = if date_column is some(column) {
+      grid.date_in(record, column)
+    } else {
+      "row {index + 1}"
     }
 
-    for value in numbers { exponent = min(exponent, value.exponent) }
-    date = if date_column is some(column) { copy record.cells[column] } else { "row {index + 1}" }
-    entries.push(Entry { line: record.line, instant: instant_of(date), date, numbers })
+    entry = Entry { line: record.line, instant: instant_of(date), date, numbers }
+    if choice.needs_dates() and entry.filled() > 0 and entry.instant is none {
+      fail Problem.not_a_date(entry.line, entry.date)
+    }
+
+    if entry.filled() == columns.size {
+      entries.push(entry)
+    } else {
+      incomplete_lines.push(entry.line)
+    }
   }
 
   if entries.size < 2 { fail Problem.too_few_rows }
   if choice.is_newest_first { entries.reverse() }
   doubt = if choice.may_sort { sort_by_date(edit entries, choice.is_newest_first) } else { none }
+  exponent = common_exponent(entries)
   Sheet {
     names: columns.map(column => copy grid.header[column]),
     dates: entries.map(entry => copy entry.date),
-    rows: entries.map(entry => Values {
-      first: entry.numbers[0].in_units(exponent),
-      second: entry.numbers[1].in_units(exponent),
-      third: entry.numbers[2].in_units(exponent),
-    }),
+    rows: entries.map(entry => entry.values(exponent)),
     exponent,
     incomplete_lines,
     summary_lines,

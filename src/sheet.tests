@@ -564,3 +564,48 @@ test "numbers are names if three columns are named, or if one cell is neither a 
   expect reading("{each("", "Step")},2023,2024,2025{rows}").starts_with("2023 2024 2025 | ")
   expect reading("0,2023,2024,2025{rows}", Choice { date: "0" }).starts_with(needs_names)
 }
+
+// Each way in which the dates' column is found: by its name, by its dates, and in place of Time.
+table Layout | header: Str  | before: Str {
+  by_name    | "Who,Date"   | "Al"
+  by_dates   | "Who,Billed" | "Al"
+  amounts    | "Day,Billed" | "1500"
+  clock      | "Time,Day"   | "08:00"
+  own_dates  | "Day,Time"   | "2020-01-01"
+  no_header  | "7,DATE"     | "7"
+}
+
+test "dates in a given order count as ISO ones in every rule" (
+  rows: List<(Place, Reading, Bool)>,
+  layout: Layout,
+  is_newest_first: Bool,
+) {
+  (ordered, iso) = (Choice { is_newest_first, order: :dmy }, Choice { is_newest_first })
+  names = if layout == :no_header { "1,2,3" } else { "a,b,c" }
+  var written = "{layout.header.replace("DATE", "9/2/2025")},{names}"
+  var plain = "{layout.header.replace("DATE", "2025-02-09")},{names}"
+  for index, (day, month, is_padded) in rows {
+    zero = if is_padded { "0" } else { "" }
+    written.add("\n{layout.before},{zero}{day}/{month + 1}/2025,{index},0,0")
+    plain.add("\n{layout.before},2025-0{month + 1}-0{day},{index},0,0")
+  }
+
+  // Where the dates repeat too often to be found, some other text is refused either way.
+  expect reading(written, ordered) == reading(plain, ordered)
+  if not reading(plain, ordered).starts_with("line 2: ") {
+    expect reading(written, ordered) == reading(plain, iso)
+  }
+}
+
+const date_advice = "can't be read as a date. Give the order of its numbers with --date-order, or another column with --date"
+
+test "where dates are needed, the first row with a value and no date is refused" {
+  choice = Choice { order: :dmy, is_newest_first: each(false, true) }
+  (date, values) =
+    (each("", "NA", "31/02/2025", "2025-02-30", "1/2/25", "Jan"), each("1,2,3", ",,3"))
+  text = "Date,a,b,c\n2025-01-01,1,2,3\nnote,,NA,\nTotal,1,2,3\n2025-01-02,4,5,6"
+  expect reading(text, choice) == "a b c | 2025-01-01: 1 2 3 | 2025-01-02: 4 5 6"
+  expect reading("{text}\n{date},{values}\nlater,1,2,3", choice)
+    == "line 6: \"{date}\" {date_advice}"
+  expect read_sheet("a,b,c\n1,2,3\n4,5,6", choice) fails :no_dates
+}

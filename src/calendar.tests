@@ -1,0 +1,51 @@
+import time { Date, DayNumber }
+
+test "a date is read in the order that's given, and never guessed" {
+  expect as_iso("1.2.2025", :dmy) == "2025-02-01" and as_iso("1.2.2025", :mdy) == "2025-01-02"
+  expect as_iso("2025-1-2", :ymd) == "2025-01-02"
+  expect as_iso("31/01/2025 9:05", :dmy) == "2025-01-31 09:05"
+  expect as_iso("2025-01-31 9:05:00", :ymd) == "2025-01-31 09:05:00"
+  expect as_iso("31/01/2025", none) == "31/01/2025" and as_iso("31/01/2025", :mdy) == "31/01/2025"
+}
+
+test "ISO dates keep their meaning and their spelling, in any order" {
+  date = each("2025", "2025-01", "2025-01-02", "20250102", "2025-01-02 09:05", "2025-01-02T09:05Z")
+  expect as_iso(date, each(DateOrder.all)) == date
+}
+
+test "what's impossible, or only nearly a date, is left as it is" {
+  cell = each(
+    "",
+    "29/02/2025",
+    "0/1/2025",
+    "1/13/2025",
+    "1/2/25",
+    "1/2/02025",
+    "001/2/2025",
+    "+1/2/2025",
+    "1/2",
+    "1/2/2025/3",
+    "1-2/2025",
+    "1//2025",
+    "2025/1/2",
+    "1/2/2025 9",
+    "1/2/2025 9:5",
+    "1/2/2025 25:00",
+    "1/2/2025 9:60",
+    "1/2/2025 9:05 pm",
+    "1/2/2025 9:05:3",
+    "1/2/2025T09:05",
+  )
+  expect as_iso(cell, :dmy) == cell
+}
+
+test "every day reads back, however it's written" (number: DayNumber, is_padded: Bool) {
+  date = Date.from_day_number(number)
+  width = if is_padded { 2 } else { 1 }
+  (year, month, day) = (date.year.zero_pad(4), date.month.zero_pad(width), date.day.zero_pad(width))
+  for mark in ["/", ".", "-"] {
+    expect as_iso("{day}{mark}{month}{mark}{year}", :dmy) == "{date}"
+    expect as_iso("{month}{mark}{day}{mark}{year}", :mdy) == "{date}"
+    expect as_iso("{year}{mark}{month}{mark}{day}", :ymd) == "{date}"
+  }
+}
