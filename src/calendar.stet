@@ -1,4 +1,5 @@
 // Reads the dates in a file.
+import time { Date }
 import zone
 
 // Milliseconds since 1970, and the nanoseconds beyond them.
@@ -58,3 +59,37 @@ fn DateOrder.rewrite(self, date: Str) -> Text? {
 
 // A real date that's written in this order becomes an ISO one. Anything else is left as it is.
 pub fn as_iso(cell: Str, order: DateOrder?) -> Text { order?.rewrite(cell) else cell }
+
+// A run of whole days, including both ends. It's empty if they're the wrong way round.
+pub data Days { first: Date, last: Date }
+
+pub fn Days.is_within(self, span: Days) -> Bool { span.first <= @first and @last <= span.last }
+
+fn without_time(date: Str) -> Str { date[..date.find_in(ascii_set("Tt ")) else date.size] }
+
+fn day_of(date: Str) -> Date? { zone.parse_iso8601(date)?.local_time().date }
+
+// A timestamp's day is the one that's written in it. Its instant may be in another, because of its
+// offset, or because the time is 24:00 or a leap second.
+pub fn written_days(iso: Str) -> Days? {
+  if instant_of(iso) is none { return none }
+  date = without_time(iso)
+  if day_of(date) is some(day) { return Days { first: day, last: day } }
+  if day_of("{date}-01") is some(first) {
+    return Days { first, last: first.year_month().last_day() }
+  }
+
+  Days { first: try day_of("{date}-01-01"), last: try day_of("{date}-12-31") }
+}
+
+pub type Limit = Text
+  where without_time(it) == it and written_days(it) is not none,
+    "must be a real ISO year, month or day, such as 2025, 2025-03 or 2025-03-09"
+
+// From the start of one to the end of the other. It's none if neither is given.
+pub fn span_of(from: Limit?, to: Limit?) -> Days? {
+  if from is none and to is none { return none }
+  start = written_days(from else "0000") else panic("a limit is a date")
+  end = written_days(to else "9999") else panic("a limit is a date")
+  Days { first: start.first, last: end.last }
+}

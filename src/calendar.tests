@@ -49,3 +49,33 @@ test "every day reads back, however it's written" (number: DayNumber, is_padded:
     expect as_iso("{year}{mark}{month}{mark}{day}", :ymd) == "{date}"
   }
 }
+
+fn written(date: Str) -> Text {
+  days = written_days(date) else return "refused"
+  "{days.first} to {days.last}"
+}
+
+test "a year or a month has all of its days" {
+  expect written("2024") == "2024-01-01 to 2024-12-31"
+  expect written("2024-02") == "2024-02-01 to 2024-02-29"
+  expect written("9999") == "9999-01-01 to 9999-12-31"
+  expect written(
+    each("", "2025-13", "2025-02-29", "2025031", "2025-01-31T25:00", "2025-01 10:00", "2025-Q1")
+  ) == "refused"
+}
+
+test "a timestamp belongs to the day that's written in it" {
+  date = each(
+    "2025-01-31",
+    "20250131",
+    "2025-031",
+    "2025-W05-5",
+    "2025-01-31T00:30+14:00",
+    "2025-01-31 23:30 -12:00",
+    "2025-01-31t24:00",
+    "2025-01-31T23:59:60Z",
+    "20250131T240000Z",
+    "2025-01-31T23:59:59,9999999999",
+  )
+  expect written(date) == "2025-01-31 to 2025-01-31"
+}

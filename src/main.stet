@@ -1,7 +1,7 @@
 import cli
 import io
 import system
-import ./calendar { DateOrder }
+import ./calendar { DateOrder, Limit, span_of }
 import ./number { DecimalMark }
 import ./sample { sample_csv }
 import ./sheet { Choice, Sheet, read_sheet }
@@ -32,6 +32,8 @@ data Options {
   columns: List<Text>,  // three of its columns (the first three of numbers, if none are named)
   date: Text?,  // the column that holds the dates
   date_order: DateOrder?,  // read dates such as 31/01/2025, with their numbers in this order
+  from: Limit?,  // start with this year, month or day, such as 2025, 2025-03 or 2025-03-09
+  to: Limit?,  // end with this one, including all of it
   newest_first: Bool,  // the file starts with its latest row (falling ISO dates don't need this)
   no_sort: Bool,  // don't sort the rows by their ISO dates
   decimal: DecimalMark?,  // the file's decimal mark, if its numbers don't show it
@@ -41,13 +43,20 @@ data Options {
   out: cli.File?,  // save to a new or empty file, or over a window or a chronicle
 }
   where columns.size == 0 or columns.size == 3, "name three columns, or none",
-    show != :sample or file is none, "--show sample takes no file"
+    show != :sample or file is none, "--show sample takes no file",
+    not ends_too_soon(from, to), "--to ends before --from begins"
+
+fn ends_too_soon(from: Limit?, to: Limit?) -> Bool {
+  span_of(from, to) is some(span) and span.last < span.first
+}
 
 Options is cli.Cli {
   file as "FILE",
   columns as "COLUMN",
   date as "--date COLUMN",
   date_order as "--date-order ORDER",
+  from as "--from DATE",
+  to as "--to DATE",
   decimal as "--decimal",
   show as "--show",
   out as "-o --out"
@@ -115,6 +124,7 @@ fn load_sheet(text: Str, options: Options) -> Sheet {
     may_sort: not options.no_sort,
     mark: options.decimal,
     order: options.date_order,
+    span: span_of(options.from, options.to),
   }
 
   sheet = read_sheet(text, choice) catch problem { fail Failure { message: problem.message() } }

@@ -252,6 +252,70 @@ test "--date-order says what 1/2/2025 means" with scenarios {
   })
 }
 
+test "--from and --to include all of their months" with scenarios {
+  with_tool(() => {
+    input = "Date,Gas,Power,Water\n1/31/2025 23:59,7,5,9\n2/1/2025 0:00,1,5,9\n3/2/2025 9:05,6,5,9\n3/31/2025 23:59:30,10,5,9\n4/1/2025 0:00,1,5,9\n"
+    expect run_command(
+      "- --show chronicle --from 2025-02 --to 2025-03 --date-order mdy",
+      input: input,
+    )
+      == CommandResult {
+        stdout: """
+          * 2025-03-02 09:05: Gas overtakes Power, passing over
+          * 2025-03-31 23:59:30: Gas overtakes Water, passing over
+          2 crossings, 2 left in the rose (*)
+
+          """,
+      }
+  })
+}
+
+test "either end of a span works alone, and gives the window of just those rows" with scenarios {
+  with_tool(() => {
+    lines = bills.lines()
+    (span, from, to) = each(
+      ("--from 2025-03", 3, 5),
+      ("--to 2025-03-31", 1, 3),
+      ("--from 2025-01-02 --to 2025-05-30", 2, 4),
+      ("--from 2025-04 --to 2025", 4, 5),
+      ("--from 2025 --to 2025-02 --no-sort", 1, 2),
+    )
+    by_hand = "{lines[0]}\n{lines[from..to + 1].join("\n")}"
+    expect run_command("bills.csv {span}")
+      == CommandResult { stdout: run_command("-", input: by_hand).stdout }
+  })
+}
+
+test "missing values are only reported inside the span" with scenarios {
+  with_tool(() => {
+    lines: List<Text> = ["2024,1,,3", ",,,", "2025,1,2,3", "2026,,,", "2027,1,2,3", "2028,NA,2,3"]
+    expect chronicle_of(lines, " --from 2025 --to 2027").stderr
+      == "leashes: left out 1 row with a missing value, starting at line 5\n"
+  })
+}
+
+test "a span that's no span exits with 2, and one with under two steps with 1" with scenarios {
+  with_tool(() => {
+    for date in [
+      "25", "2025-1", "2025-13", "2025-02-29", "31/01/2025", "2025-01-01T10:00", "2025-Q1",
+    ] {
+      for option in ["--from", "--to"] {
+        outcome = run_command("bills.csv {option} {date} --date-order dmy")
+        expect outcome.exit_code == 2 and outcome.stderr.contains("{option}: must be a real ISO")
+      }
+    }
+
+    backward = run_command("bills.csv --from 2025-03 --to 2025-02-28")
+    expect backward.exit_code == 2 and backward.stderr.contains("--to ends before --from begins")
+    for span in ["--from 2025-05", "--to 2024", "--from 2025-03-01 --to 2025-03-01"] {
+      expect run_command("bills.csv {span}") == CommandResult {
+        exit_code: 1,
+        stderr: "leashes: a walk needs at least two rows with all three values, within --from and --to\n",
+      }
+    }
+  })
+}
+
 test "--decimal says what 1.200 means" with scenarios {
   with_tool(() => {
     input = "a;b;c\n1.200;900;0\n950;900;0"

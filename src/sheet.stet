@@ -2,7 +2,7 @@
 import csv
 import unicode
 import ./braid { Dog, Values }
-import ./calendar { DateOrder, Instant, as_iso, instant_of }
+import ./calendar { DateOrder, Days, Instant, as_iso, instant_of, written_days }
 import ./number { DecimalMark, Number, Unit, read_number }
 
 // The rows are oldest first, and count in units of 10 ^ `exponent`.
@@ -42,9 +42,10 @@ pub data Choice {
   may_sort: Bool = true,
   mark: DecimalMark? = none,
   order: DateOrder? = none,
+  span: Days? = none,
 } where columns.size == 0 or columns.size == 3
 
-fn Choice.needs_dates(self) -> Bool { @order is not none }
+fn Choice.needs_dates(self) -> Bool { @order is not none or @span is not none }
 
 pub type Problem =
   | bad_csv(csv.ParseError)
@@ -53,6 +54,7 @@ pub type Problem =
   | repeated_column(name: Text)
   | too_few_columns
   | too_few_rows
+  | too_few_in_span
   | no_dates
   | not_a_date(line: Int, cell: Text)
   | not_a_number(line: Int, column: Text, cell: Text)
@@ -68,6 +70,8 @@ pub fn Problem.message(self) -> Text {
     :repeated_column(name) => "\"{name}\" was chosen twice, and a dog can't race itself"
     :too_few_columns => "three columns of numbers are needed, under a row of names"
     :too_few_rows => "a walk needs at least two rows with all three values"
+    :too_few_in_span =>
+      "a walk needs at least two rows with all three values, within --from and --to"
     :no_dates => "no column of dates was found. Name one with --date"
     :not_a_date(line, cell) => "line {line}: \"{cell}\" can't be read as a date. Give the order of its numbers with --date-order, or another column with --date"
     :not_a_number(line, column, cell) => "line {line}: \"{cell}\" under {column} isn't a number"
@@ -325,7 +329,13 @@ fn Grid.named_columns(self, names: [Text]) -> List<Int> {
   columns
 }
 
-data Entry { line: Int, date: Text, instant: Instant?, numbers: List<Number?> }
+// `days` is only read if the choice needs dates.
+data Entry { line: Int, date: Text, instant: Instant?, days: Days?, numbers: List<Number?> }
+
+fn Entry.is_in(self, span: Days?) -> Bool {
+  limits = span else return true
+  @days is some(days) and days.is_within(limits)
+}
 
 fn Entry.filled(self) -> Int { @numbers.count(number => number is not none) }
 
@@ -427,14 +437,15 @@ pub fn read_sheet(text: Str, choice: Choice) -> Sheet {
       "row {index + 1}"
     }
 
-    entry = Entry { line: record.line, instant: instant_of(date), date, numbers }
-    if choice.needs_dates() and entry.filled() > 0 and entry.instant is none {
+    days = if choice.needs_dates() { written_days(date) } else { none }
+    entry = Entry { line: record.line, instant: instant_of(date), days, date, numbers }
+    if choice.needs_dates() and entry.filled() > 0 and days is none {
       fail Problem.not_a_date(entry.line, entry.date)
     }
 
     if entry.filled() == columns.size {
       entries.push(entry)
-    } else {
+    } else if entry.is_in(choice.span) {
       incomplete_lines.push(entry.line)
     }
   }
@@ -442,6 +453,9 @@ pub fn read_sheet(text: Str, choice: Choice) -> Sheet {
   if entries.size < 2 { fail Problem.too_few_rows }
   if choice.is_newest_first { entries.reverse() }
   doubt = if choice.may_sort { sort_by_date(edit entries, choice.is_newest_first) } else { none }
+  entries.retain(entry => entry.is_in(choice.span))
+  if entries.size < 2 { fail Problem.too_few_in_span }
+
   exponent = common_exponent(entries)
   Sheet {
     names: columns.map(column => copy grid.header[column]),

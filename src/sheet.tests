@@ -609,3 +609,15 @@ test "where dates are needed, the first row with a value and no date is refused"
     == "line 6: \"{date}\" {date_advice}"
   expect read_sheet("a,b,c\n1,2,3\n4,5,6", choice) fails :no_dates
 }
+
+fn since(date: calendar.Limit) -> Choice { Choice { span: calendar.span_of(date, none) } }
+
+test "the whole file is read, checked and ordered before it's cut" {
+  // Inside the span, the point would be the mark, x a column of numbers, and the order unknown.
+  text =
+    "Date;x;a;b;c\n2025;1;1.200;0;0\n2025;1;1.300;0;0\n2024;?;1,5;0;0\n2023;?;1;0;0\n2022;?;1;0;0"
+  expect reading(text, since("2025")) == "a b c | 2025: 1,300 0 0 | 2025: 1,200 0 0"
+  expect reading("{text}\n2021;?;1;0;2O", since("2025")) == "line 7: \"2O\" under c isn't a number"
+  expect reading("{text}\nlong ago;?;1;0;0", since("2025")) == "line 7: \"long ago\" {date_advice}"
+  expect read_sheet("a,b,c\n1,2,3\n4,5,6", since("2025")) fails :no_dates
+}
