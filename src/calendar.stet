@@ -1,4 +1,4 @@
-// Reads the dates in a file.
+// Reads the dates in a file, and knows which spans and periods they are in.
 import time { Date }
 import zone
 
@@ -92,4 +92,39 @@ pub fn span_of(from: Limit?, to: Limit?) -> Days? {
   start = written_days(from else "0000") else panic("a limit is a date")
   end = written_days(to else "9999") else panic("a limit is a date")
   Days { first: start.first, last: end.last }
+}
+
+pub table Period | adjective: Str {
+  day            | "daily"
+  week           | "weekly"
+  month          | "monthly"
+  quarter        | "quarterly"
+  year           | "yearly"
+}
+
+// Which one this date is in. Later ones have higher numbers.
+pub fn Period.number(self, date: Date) -> Int {
+  match self {
+    :day => date.day_number()
+    :week => date.day_number() - date.weekday()
+    :month => 12 * date.year + date.month
+    :quarter => 4 * date.year + (date.month - 1) / 3
+    :year => date.year
+  }
+}
+
+pub fn Period.can_hold(self, days: Days) -> Bool { @number(days.first) == @number(days.last) }
+
+// The name of the one that this date is in.
+pub fn Period.label(self, date: Date) -> Text {
+  match self {
+    :day => "{date}"
+    :week => {
+      (year, week) = date.iso_week()
+      "{year.zero_pad(4)}-W{week.zero_pad(2)}"
+    }
+    :month => "{date.year_month()}"
+    :quarter => "{date.year.zero_pad(4)}-Q{(date.month + 2) / 3}"
+    :year => date.year.zero_pad(4)
+  }
 }

@@ -79,3 +79,46 @@ test "a timestamp belongs to the day that's written in it" {
   )
   expect written(date) == "2025-01-31 to 2025-01-31"
 }
+
+fn labels(date: Str) -> Text {
+  day = Date.parse(date) else panic("not a day: {date}")
+  Period.all.map(period => period.label(day)).join(" ")
+}
+
+test "periods are named as ISO names them, and a week by its Thursday's year" {
+  expect labels("2025-03-09") == "2025-03-09 2025-W10 2025-03 2025-Q1 2025"
+  expect labels("2024-12-30") == "2024-12-30 2025-W01 2024-12 2024-Q4 2024"
+  expect labels("2027-01-03") == "2027-01-03 2026-W53 2027-01 2027-Q1 2027"
+  expect labels("0987-04-01") == "0987-04-01 0987-W13 0987-04 0987-Q2 0987"
+}
+
+fn check_periods_from(start: Date) {
+  var day = start
+  for _ in 0..800 {
+    next = day.plus_days(1) else return
+    for period in Period.all {
+      expect period.number(day) <= period.number(next)
+      expect (period.number(day) == period.number(next))
+        == (period.label(day) == period.label(next))
+    }
+
+    day = next
+  }
+}
+
+test "a period's number rises just when its name changes" (number: DayNumber) {
+  check_periods_from(Date.from_day_number(number))
+}
+
+test "so it does at both ends of the calendar" {
+  check_periods_from(Date { year: each(0, 9999), month: 1, day: 1 })
+}
+
+test "a date fits in the periods that are at least as long" {
+  (date, shortest) =
+    each(("2025-01-31T24:00", Period.day), ("2021-02", Period.month), ("2025", Period.year))
+  days = written_days(date) else panic("it's a date")
+  for period in Period.all {
+    expect period.can_hold(days) == (Int(period) >= Int(shortest))
+  }
+}
