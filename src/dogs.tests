@@ -1,4 +1,6 @@
+import big { Integer }
 import ./examples { rows_of, sheet_of }
+import ./sheet { Sheet }
 
 fn walk_to(finish: (Int, Int, Int)) -> Walk { Walk(sheet_of(rows_of([(1, 2, 3), finish]))) }
 
@@ -15,4 +17,13 @@ test "the dogs stand in their finishing order, with their last values" {
 test "only an outright winner is crowned" {
   expect Dog.all.filter(dog => is_outright_winner(walk_to((7, 9, 5)), dog)) == [Dog.second]
   expect not Dog.all.any(dog => is_outright_winner(walk_to((9, 9, 5)), dog))
+}
+
+test "a fraction is written with halves away from zero, but the crown goes by its exact value" {
+  walk = Walk(Sheet { ..walk_to((-25, 25, 26)).sheet, divisor: Integer.from_int(10) })
+  for dog, written in ["−3", "3", "3"] {
+    expect nameplate(walk, Dog.all[dog]).into_text().contains(">{written}<")
+  }
+
+  expect is_outright_winner(walk, :third)
 }

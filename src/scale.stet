@@ -7,7 +7,7 @@ import ./sheet { Sheet }
 const max_intervals = 8
 
 // It runs from `low` in `intervals` steps, counting in the sheet's units.
-pub type Scale { low: Integer, step: Integer, intervals: Int, exponent: Int }
+pub type Scale { low: Integer, step: Integer, intervals: Int, exponent: Int, divisor: Integer }
 
 pub data Tick { position: F64, label: Text }
 
@@ -31,9 +31,11 @@ fn whole_steps(value: Integer, step: Integer) -> Integer {
 // Takes the finest step of 1, 2 or 5 times a power of ten that covers every value.
 pub fn Scale.new(sheet: Sheet) -> Scale {
   (lowest, highest) = extremes(sheet)
-  var power = Integer.from_int(1)
+  (exponent, divisor) = (sheet.exponent, sheet.divisor)
+  var power = copy divisor
   if lowest == highest {
-    return Scale { low: lowest.sub(power), step: power, intervals: 2, exponent: sheet.exponent }
+    low = whole_steps(lowest, power).sub_int(1).mul(power)
+    return Scale { low, step: power, intervals: 2, exponent, divisor }
   }
 
   loop {
@@ -42,7 +44,7 @@ pub fn Scale.new(sheet: Sheet) -> Scale {
       first = whole_steps(lowest, step)
       last = whole_steps(highest.neg(), step).neg()
       if last.sub(first).to_int() is some(intervals) and intervals <= max_intervals {
-        return Scale { low: first.mul(step), step, intervals, exponent: sheet.exponent }
+        return Scale { low: first.mul(step), step, intervals, exponent, divisor }
       }
     }
 
@@ -60,7 +62,7 @@ pub fn Scale.ticks(self) -> List<Tick> {
     value = @low.add(@step.mul_int(index))
     Tick {
       position: @position(value),
-      label: Number { digits: value, exponent: @exponent }.label(),
+      label: Number { digits: whole_steps(value, @divisor), exponent: @exponent }.label(),
     }
   })
 }

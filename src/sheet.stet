@@ -1,20 +1,23 @@
 // Takes three columns and their dates from a CSV.
+import big { Integer }
 import csv
 import unicode
 import ./braid { Dog, Values }
 import ./calendar { DateOrder, Days, Instant, as_iso, instant_of, written_days }
 import ./number { DecimalMark, Number, Unit, read_number }
 
-// The rows are oldest first, and count in units of 10 ^ `exponent`.
+// The rows are oldest first, and count in units of 10 ^ `exponent` / `divisor`, so that a mean such
+// as a third is exact.
 pub data Sheet {
   names: List<Text>,
   dates: List<Text>,
   rows: List<Values>,
   exponent: Int,
+  divisor: Integer = Integer.from_int(1),
   incomplete_lines: List<Int>,    // These were left out.
   summary_lines: List<Int> = [],  // So were these.
   doubt: Doubt? = none,
-} where names.size == 3, rows.size >= 2, dates.size == rows.size
+} where names.size == 3, rows.size >= 2, dates.size == rows.size, divisor.sign() > 0
 
 // Why the rows may not be in the order that they happened.
 pub type Doubt = reversed | sorted(line: Int, date: Text) | unsorted(line: Int, date: Text)
@@ -30,8 +33,10 @@ pub fn Doubt.message(self) -> Text {
 
 pub fn Sheet.name(self, dog: Dog) -> Str { @names[Int(dog)] }
 
+// It's rounded to a whole 10 ^ `exponent`, so it's only for writing. Compare and draw the rows.
 pub fn Sheet.value(self, row: Int, dog: Dog) -> Number {
-  Number { digits: @rows[row].of(dog), exponent: @exponent }
+  digits = @rows[row].of(dog).div_rounded(@divisor, :half_up) else panic("the divisor is positive")
+  Number { digits, exponent: @exponent }
 }
 
 // With no columns, the first three that hold numbers are used.
