@@ -1,0 +1,94 @@
+// Makes one step of each period, without rounding.
+import big { Integer }
+import time { Date }
+import ./braid { Dog, Values }
+import ./calendar { Period }
+
+// `extra_places` is how many more decimals it's written with than the cells have.
+pub table Measure | plural: Str   | extra_places: Int {
+  mean            | "means"       | 2
+  sum             | "sums"        | 0
+  last            | "last values" | 0
+}
+
+pub data Gathering { period: Period, measure: Measure }
+
+// A cell for each dog, which may be missing. All rows count in the same unit.
+pub data Row { day: Date, cells: List<Integer?> } where cells.size == 3
+
+// In calendar order. Within a period, the rows keep their own.
+fn by_period(rows: [Row], period: Period) -> List<List<Row>> {
+  groups = rows.group_by(row => period.number(row.day))
+  groups.keys().sorted().map(number => copy groups.get(number) else panic("it's one of the keys"))
+}
+
+data Fraction { numerator: Integer, denominator: Int } where denominator > 0
+
+// Returns none if none of the dog's cells is filled.
+fn Measure.of(self, rows: [Row], dog: Dog) -> Fraction? {
+  var total = Integer.from_int(0), count = 0
+  for row in rows {
+    cell = row.cells[Int(dog)] else continue
+    total = if self == :last { copy cell } else { total.add(cell) }
+    count += 1
+  }
+
+  if count == 0 { return none }
+  Fraction { numerator: total, denominator: if self == :mean { count } else { 1 } }
+}
+
+data Step { date: Text, values: List<Fraction> } where values.size == 3
+
+fn common_denominator(steps: [Step]) -> Integer {
+  var multiple = Integer.from_int(1)
+  for denominator in Set.of(steps.flat_map(step => step.values.map(value => value.denominator))) {
+    shared = multiple.magnitude.gcd(Integer.from_int(denominator).magnitude).to_integer()
+    multiple = divide_exactly(multiple.mul_int(denominator), shared)
+  }
+
+  multiple
+}
+
+fn divide_exactly(multiple: Integer, factor: Integer) -> Integer {
+  division = multiple.div_rem_floor(factor) else panic("a factor is positive")
+  if not division.remainder.is_zero() { panic("a factor leaves no remainder") }
+  division.quotient
+}
+
+// Its numerator, once it has this denominator.
+fn Fraction.over(self, divisor: Integer) -> Integer {
+  @numerator.mul(divide_exactly(divisor, Integer.from_int(@denominator)))
+}
+
+// The values count in the cells' unit divided by `divisor`.
+pub data Gathered {
+  dates: List<Text>,
+  rows: List<Values>,
+  divisor: Integer,
+  incomplete_periods: List<Text>,  // These were left out.
+}
+
+pub fn gather(rows: [Row], gathering: Gathering) -> Gathered {
+  var steps = List<Step>(), incomplete_periods = List<Text>()
+  for group in by_period(rows, gathering.period) {
+    date = gathering.period.label(group[0].day)
+    values = Dog.all.filter_map(dog => gathering.measure.of(group, dog))
+    if values.size == 3 {
+      steps.push(Step { date, values })
+    } else if values.size > 0 {
+      incomplete_periods.push(date)
+    }
+  }
+
+  divisor = common_denominator(steps)
+  Gathered {
+    dates: steps.map(step => copy step.date),
+    rows: steps.map(step => Values {
+      first: step.values[0].over(divisor),
+      second: step.values[1].over(divisor),
+      third: step.values[2].over(divisor),
+    }),
+    divisor,
+    incomplete_periods,
+  }
+}
