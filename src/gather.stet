@@ -61,14 +61,14 @@ fn Fraction.over(self, divisor: Integer) -> Integer {
 }
 
 // The values count in the cells' unit divided by `divisor`.
-pub data Gathered {
+pub data Steps {
   dates: List<Text>,
   rows: List<Values>,
-  divisor: Integer,
-  incomplete_periods: List<Text>,  // These were left out.
+  divisor: Integer = Integer.from_int(1),
+  incomplete_periods: List<Text> = [],  // These were left out.
 }
 
-pub fn gather(rows: [Row], gathering: Gathering) -> Gathered {
+pub fn gather(rows: [Row], gathering: Gathering) -> Steps {
   var steps = List<Step>(), incomplete_periods = List<Text>()
   for group in by_period(rows, gathering.period) {
     date = gathering.period.label(group[0].day)
@@ -81,7 +81,7 @@ pub fn gather(rows: [Row], gathering: Gathering) -> Gathered {
   }
 
   divisor = common_denominator(steps)
-  Gathered {
+  Steps {
     dates: steps.map(step => copy step.date),
     rows: steps.map(step => Values {
       first: step.values[0].over(divisor),

@@ -1,7 +1,8 @@
 import cli
 import io
 import system
-import ./calendar { DateOrder, Limit, span_of }
+import ./calendar { DateOrder, Limit, Period, span_of }
+import ./gather { Gathering, Measure }
 import ./number { DecimalMark }
 import ./sample { sample_csv }
 import ./sheet { Choice, Sheet, read_sheet }
@@ -34,6 +35,8 @@ data Options {
   date_order: DateOrder?,  // read dates such as 31/01/2025, with their numbers in this order
   from: Limit?,  // start with this year, month or day, such as 2025, 2025-03 or 2025-03-09
   to: Limit?,  // end with this one, including all of it
+  period: Period?,  // make one step of each period
+  measure: Measure?,  // what to take from each period, if not the mean
   newest_first: Bool,  // the file starts with its latest row (falling ISO dates don't need this)
   no_sort: Bool,  // don't sort the rows by their ISO dates
   decimal: DecimalMark?,  // the file's decimal mark, if its numbers don't show it
@@ -44,6 +47,8 @@ data Options {
 }
   where columns.size == 0 or columns.size == 3, "name three columns, or none",
     show != :sample or file is none, "--show sample takes no file",
+    measure is none or period is not none, "--take needs --by",
+    period is none or not no_sort, "--by walks in calendar order, so it can't go with --no-sort",
     not ends_too_soon(from, to), "--to ends before --from begins"
 
 fn ends_too_soon(from: Limit?, to: Limit?) -> Bool {
@@ -57,6 +62,8 @@ Options is cli.Cli {
   date_order as "--date-order ORDER",
   from as "--from DATE",
   to as "--to DATE",
+  period as "--by PERIOD",
+  measure as "--take",
   decimal as "--decimal",
   show as "--show",
   out as "-o --out"
@@ -125,6 +132,10 @@ fn load_sheet(text: Str, options: Options) -> Sheet {
     mark: options.decimal,
     order: options.date_order,
     span: span_of(options.from, options.to),
+    gathering: options.period.map(period => Gathering {
+      period,
+      measure: options.measure else :mean,
+    }),
   }
 
   sheet = read_sheet(text, choice) catch problem { fail Failure { message: problem.message() } }
@@ -136,6 +147,11 @@ fn load_sheet(text: Str, options: Options) -> Sheet {
   if sheet.incomplete_lines.first() is some(line) {
     count = sheet.incomplete_lines.size.with_noun("row", "rows")
     say("left out {count} with a missing value, starting at line {line}")
+  }
+
+  if sheet.incomplete_periods.first() is some(date) {
+    count = sheet.incomplete_periods.size.with_noun("period", "periods")
+    say("left out {count} with a missing value, starting at {date}")
   }
 
   if sheet.doubt is some(doubt) { say(doubt.message()) }

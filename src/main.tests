@@ -316,6 +316,97 @@ test "a span that's no span exits with 2, and one with under two steps with 1" w
   })
 }
 
+test "means are compared exactly, each from its own column's cells" with scenarios {
+  with_tool(() => {
+    input = "Date,Gas,Power,Water\n2025-01-10,0.1,0.3,9\n2025-02-01,0.1,0.15,9\n2025-02-28,0.2,0.15,9\n2025-03-10,0.1,0.3,9\n2025-04-01,1,1.33333333333333333333,9\n2025-04-02,1,,9\n2025-04-03,2,NA,9\n"
+    expect run_command("- --show chronicle --by month", input: input) == CommandResult {
+      stdout: "* 2025-04: Gas overtakes Power, passing over\n1 crossing, 1 left in the rose (*)\n",
+    }
+  })
+}
+
+test "a ledger with one bill to a row is summed, without the months that lack one" with scenarios {
+  with_tool(() => {
+    input = "Date,Gas,Power,Water\n03/01/2025,£90,,\n09/01/2025,,£60,\n20/01/2025,,,£30\n04/02/2025,£5,,\n10/02/2025,,£61,\n2/3/2025,,£40,\n04/03/2025,£70,,\n21/03/2025,,,£31\n31/03/2025,,£35,\n,,,\nTotal,£165,£196,£61\n"
+    (more, count) = each(("", "1 period"), ("1/4/2025,,,\n1/5/2025,,,£1\n", "2 periods"))
+    expect run_command(
+      "- --show chronicle --by month --take sum --date-order dmy",
+      input: input + more,
+    )
+      == CommandResult {
+        stdout: "* 2025-03: Power overtakes Gas, passing under\n1 crossing, 1 left in the rose (*)\n",
+        stderr: "leashes: left out 1 summary row, starting at line 12\nleashes: left out {count} with a missing value, starting at 2025-02\n",
+      }
+  })
+}
+
+test "the last of a week goes by the rows' order, and its days by what's written" with scenarios {
+  with_tool(() => {
+    input = "Date,Gas,Power,Water\n2025-01-06T00:30+02:00,6,5,2\n2025-01-05T12:00Z,6,,9\n2024-12-30T12:00Z,0,5,9\n2024-12-29T12:00Z,1,5,9\n2024-12-23T12:00Z,20,5,9\n"
+    expect run_command("- --show chronicle --by week --take last", input: input) == CommandResult {
+      stdout: """
+        * 2025-W01: Gas overtakes Power, passing over
+        * 2025-W02: Gas overtakes Water, passing under
+        * 2025-W02: Power overtakes Water, passing under
+        3 crossings, 3 left in the rose (*)
+
+        """,
+    }
+  })
+}
+
+test "a month that's only partly in the span isn't gathered" with scenarios {
+  with_tool(() => {
+    input = "Month,Gas,Power,Water\n2025-01,100,1,200\n2025-02,1,5,20\n2025-03,2,5,20\n2025-04,4,3,20\n2025-06,4,3,20\n2026-01,1,50,20\n"
+    expect run_command(
+      "- --show chronicle --by quarter --take sum --from 2025-01-15 --to 2025",
+      input: input,
+    )
+      == CommandResult {
+        stdout: "* 2025-Q2: Gas overtakes Power, passing over\n1 crossing, 1 left in the rose (*)\n",
+      }
+  })
+}
+
+test "what can't be gathered exits with 1, and options that clash with 2" with scenarios {
+  with_tool(() => {
+    (options, dates, message) = each(
+      (
+        "--by month",
+        "2025-01-10,03/02/2025,2025-03-10",
+        "line 3: \"03/02/2025\" can't be read as a date. Give the order of its numbers with --date-order, or another column with --date",
+      ),
+      (
+        "--by week",
+        "2025-03,2025-04",
+        "line 2: \"2025-03\" doesn't fit inside one week. Choose a longer period for --by",
+      ),
+      (
+        "--by quarter",
+        "2026,2025",
+        "line 2: \"2026\" doesn't fit inside one quarter. Choose a longer period for --by",
+      ),
+      ("--by year", "2025-03,2025-04", "a walk needs at least two years with all three values"),
+      (
+        "--by year --to 2023",
+        "2024,2025",
+        "a walk needs at least two years with all three values, within --from and --to",
+      ),
+    )
+    expect chronicle_of(dates.split(',').map(date => "{date},1,5,9"), " {options}")
+      == CommandResult { exit_code: 1, stderr: "leashes: {message}\n" }
+    expect run_command("- --by day", input: "a,b,c\n1,2,3\n4,5,6") == CommandResult {
+      exit_code: 1,
+      stderr: "leashes: no column of dates was found. Name one with --date\n",
+    }
+
+    for clash in ["--take sum", "--take mean", "--by month --no-sort", "--by fortnight"] {
+      outcome = run_command("bills.csv {clash}")
+      expect outcome.exit_code == 2 and outcome.stdout == "" and outcome.stderr.contains("--by")
+    }
+  })
+}
+
 test "--decimal says what 1.200 means" with scenarios {
   with_tool(() => {
     input = "a;b;c\n1.200;900;0\n950;900;0"

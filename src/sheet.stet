@@ -3,7 +3,8 @@ import big { Integer }
 import csv
 import unicode
 import ./braid { Dog, Values }
-import ./calendar { DateOrder, Days, Instant, as_iso, instant_of, written_days }
+import ./calendar { DateOrder, Days, Instant, Period, as_iso, instant_of, written_days }
+import ./gather { Gathering, Row, Steps, gather }
 import ./number { DecimalMark, Number, Unit, read_number }
 
 // The rows are oldest first, and count in units of 10 ^ `exponent` / `divisor`, so that a mean such
@@ -14,8 +15,9 @@ pub data Sheet {
   rows: List<Values>,
   exponent: Int,
   divisor: Integer = Integer.from_int(1),
-  incomplete_lines: List<Int>,    // These were left out.
-  summary_lines: List<Int> = [],  // So were these.
+  incomplete_lines: List<Int>,          // These were left out.
+  summary_lines: List<Int> = [],        // So were these.
+  incomplete_periods: List<Text> = [],  // And these.
   doubt: Doubt? = none,
 } where names.size == 3, rows.size >= 2, dates.size == rows.size, divisor.sign() > 0
 
@@ -48,9 +50,17 @@ pub data Choice {
   mark: DecimalMark? = none,
   order: DateOrder? = none,
   span: Days? = none,
+  gathering: Gathering? = none,
 } where columns.size == 0 or columns.size == 3
 
-fn Choice.needs_dates(self) -> Bool { @order is not none or @span is not none }
+fn Choice.needs_dates(self) -> Bool {
+  @order is not none or @span is not none or @gathering is not none
+}
+
+fn Choice.shortage(self) -> Problem {
+  if @gathering is none and @span is none { return :too_few_rows }
+  :too_few_steps(@gathering?.period, @span is not none)
+}
 
 pub type Problem =
   | bad_csv(csv.ParseError)
@@ -59,9 +69,10 @@ pub type Problem =
   | repeated_column(name: Text)
   | too_few_columns
   | too_few_rows
-  | too_few_in_span
+  | too_few_steps(period: Period?, is_cut: Bool)
   | no_dates
   | not_a_date(line: Int, cell: Text)
+  | outlasts_period(line: Int, date: Text, period: Period)
   | not_a_number(line: Int, column: Text, cell: Text)
   | mixed_units(line: Int, column: Text, cell: Text)
   | unclear_mark(line: Int, column: Text, cell: Text)
@@ -75,10 +86,13 @@ pub fn Problem.message(self) -> Text {
     :repeated_column(name) => "\"{name}\" was chosen twice, and a dog can't race itself"
     :too_few_columns => "three columns of numbers are needed, under a row of names"
     :too_few_rows => "a walk needs at least two rows with all three values"
-    :too_few_in_span =>
-      "a walk needs at least two rows with all three values, within --from and --to"
+    :too_few_steps(period, is_cut) => {
+      within = if is_cut { ", within --from and --to" } else { "" }
+      "a walk needs at least two {period?.name else "row"}s with all three values{within}"
+    }
     :no_dates => "no column of dates was found. Name one with --date"
     :not_a_date(line, cell) => "line {line}: \"{cell}\" can't be read as a date. Give the order of its numbers with --date-order, or another column with --date"
+    :outlasts_period(line, date, period) => "line {line}: \"{date}\" doesn't fit inside one {period.name}. Choose a longer period for --by"
     :not_a_number(line, column, cell) => "line {line}: \"{cell}\" under {column} isn't a number"
     :mixed_units(line, column, cell) =>
       "line {line}: \"{cell}\" under {column} isn't in the same unit as a cell above it"
@@ -418,6 +432,35 @@ fn sort_by_date(edit entries: List<Entry>, is_reversed_already: Bool) -> Doubt? 
   if is_backward { none } else { doubt }
 }
 
+fn Entry.written_days(self) -> Days { @days else panic("every date was read") }
+
+fn check_fit(entries: [Entry], period: Period) {
+  misfits = entries.filter(entry => not period.can_hold(entry.written_days()))
+  if misfits.min_by(entry => entry.line) is some(first) {
+    fail Problem.outlasts_period(first.line, first.date, period)
+  }
+}
+
+// Cuts the rows to the span, and then gathers them. Also returns the exponent of their unit.
+fn steps_of(take entries: List<Entry>, choice: Choice) -> (Steps, Int) {
+  file_exponent = common_exponent(entries)
+  entries.retain(entry => entry.is_in(choice.span))
+  gathering = choice.gathering else {
+    exponent = common_exponent(entries)
+    dates = entries.map(entry => copy entry.date)
+    return (Steps { dates, rows: entries.map(entry => entry.values(exponent)) }, exponent)
+  }
+
+  check_fit(entries, gathering.period)
+  exponent = file_exponent - gathering.measure.extra_places
+  rows = entries.map(entry => Row {
+    day: entry.written_days().first,
+    cells: entry.numbers.map(number => number?.in_units(exponent)),
+  })
+
+  (gather(rows, gathering), exponent)
+}
+
 pub fn read_sheet(text: Str, choice: Choice) -> Sheet {
   var grid = read_grid(text, choice) catch csv.ParseError(error) { fail Problem.bad_csv(error) }
   if grid.records.size < 2 { fail Problem.too_few_rows }
@@ -448,27 +491,29 @@ pub fn read_sheet(text: Str, choice: Choice) -> Sheet {
       fail Problem.not_a_date(entry.line, entry.date)
     }
 
-    if entry.filled() == columns.size {
+    if choice.gathering is not none {
+      if entry.filled() > 0 { entries.push(entry) }
+    } else if entry.filled() == columns.size {
       entries.push(entry)
     } else if entry.is_in(choice.span) {
       incomplete_lines.push(entry.line)
     }
   }
 
-  if entries.size < 2 { fail Problem.too_few_rows }
+  if entries.size < 2 { fail choice.shortage() }
   if choice.is_newest_first { entries.reverse() }
   doubt = if choice.may_sort { sort_by_date(edit entries, choice.is_newest_first) } else { none }
-  entries.retain(entry => entry.is_in(choice.span))
-  if entries.size < 2 { fail Problem.too_few_in_span }
-
-  exponent = common_exponent(entries)
+  (steps, exponent) = steps_of(entries, choice)
+  if steps.rows.size < 2 { fail choice.shortage() }
   Sheet {
     names: columns.map(column => copy grid.header[column]),
-    dates: entries.map(entry => copy entry.date),
-    rows: entries.map(entry => entry.values(exponent)),
+    dates: steps.dates,
+    rows: steps.rows,
     exponent,
+    divisor: steps.divisor,
     incomplete_lines,
     summary_lines,
+    incomplete_periods: steps.incomplete_periods,
     doubt,
   }
 }
