@@ -13,6 +13,8 @@ pub table Measure | plural: Str   | extra_places: Int {
 
 pub data Gathering { period: Period, measure: Measure }
 
+pub fn Gathering.description(self) -> Text { "{@period.adjective} {@measure.plural}" }
+
 // A cell for each dog, which may be missing. All rows count in the same unit.
 pub data Row { day: Date, cells: List<Integer?> } where cells.size == 3
 

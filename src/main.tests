@@ -407,6 +407,22 @@ test "what can't be gathered exits with 1, and options that clash with 2" with s
   })
 }
 
+test "the inscription says what was taken" with scenarios {
+  with_tool(() => {
+    (options, words) = each(
+      ("", "from 2024-01-01 to 2025-03-09"),
+      (" --by month", "monthly means from 2024-01 to 2025-03"),
+      (" --by day --take mean", "daily means from 2024-01-01 to 2025-03-09"),
+      (" --by week --take last", "weekly last values from 2024-W01 to 2025-W10"),
+      (" --by quarter --take sum", "quarterly sums from 2024-Q1 to 2025-Q1"),
+      (" --by year --take sum", "yearly sums from 2024 to 2025"),
+    )
+    window =
+      run_command("-{options}", input: "Date,a,b,c\n2024-01-01,1,2,3\n2025-03-09,3,2,1").stdout
+    expect window.contains(">a · b · c, {words}</text>")
+  })
+}
+
 test "--decimal says what 1.200 means" with scenarios {
   with_tool(() => {
     input = "a;b;c\n1.200;900;0\n950;900;0"

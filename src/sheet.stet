@@ -18,6 +18,7 @@ pub data Sheet {
   incomplete_lines: List<Int>,          // These were left out.
   summary_lines: List<Int> = [],        // So were these.
   incomplete_periods: List<Text> = [],  // And these.
+  gathering: Gathering? = none,
   doubt: Doubt? = none,
 } where names.size == 3, rows.size >= 2, dates.size == rows.size, divisor.sign() > 0
 
@@ -514,6 +515,7 @@ pub fn read_sheet(text: Str, choice: Choice) -> Sheet {
     incomplete_lines,
     summary_lines,
     incomplete_periods: steps.incomplete_periods,
+    gathering: choice.gathering,
     doubt,
   }
 }

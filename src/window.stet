@@ -69,7 +69,8 @@ const last_words = "◆ marks a crossing that holds fast when the braid is pulle
 
 fn inscription(walk: Walk, title: Str, top: F64) -> Html {
   dates = walk.sheet.dates
-  span = "{walk.sheet.names.join(" · ")}, from {dates[0]} to {dates[dates.size - 1]}"
+  taken = if walk.sheet.gathering is some(gathering) { "{gathering.description()} " } else { "" }
+  span = "{walk.sheet.names.join(" · ")}, {taken}from {dates[0]} to {dates[dates.size - 1]}"
   small = Lettering { size: 20.0, room: 1100.0, colour: "#a99e8a" }
   Html.join([
     Lettering { size: 52.0, room: 1080.0, colour: gold }.write(title, centre, top),
