@@ -16,7 +16,7 @@ pub data Gathering { period: Period, measure: Measure }
 pub fn Gathering.description(self) -> Text { "{@period.adjective} {@measure.plural}" }
 
 // A cell for each dog, which may be missing. All rows count in the same unit.
-pub data Row { day: Date, cells: List<Integer?> } where cells.size == 3
+pub data Row { day: Date, cells: [Integer?; 3] }
 
 // In calendar order. Within a period, the rows keep their own.
 fn by_period(rows: [Row], period: Period) -> List<List<Row>> {

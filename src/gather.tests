@@ -1,3 +1,4 @@
+import arrays
 import ./examples { Small }
 
 // The days lie on both sides of a new year, and are few enough to repeat.
@@ -9,7 +10,7 @@ fn Bill.day(self) -> Date {
 }
 
 fn Bill.row(self) -> Row {
-  Row { day: @day(), cells: @amounts.map(amount => amount.map(n => Integer.from_int(n))) }
+  Row { day: @day(), cells: arrays.map(@amounts, amount => amount.map(n => Integer.from_int(n))) }
 }
 
 test "each period has the exact mean, sum or last of its own filled cells, or is left out" (

@@ -1,4 +1,5 @@
 // Takes three columns and their dates from a CSV.
+import arrays
 import big { Integer }
 import csv
 import unicode
@@ -349,12 +350,11 @@ fn Grid.named_columns(self, names: [Text]) -> List<Int> {
   columns
 }
 
-// `days` is only read if the choice needs dates.
-data Entry { line: Int, date: Text, instant: Instant?, days: Days?, numbers: List<Number?> }
+data Entry { line: Int, date: Text, instant: Instant?, numbers: [Number?; 3] }
 
 fn Entry.is_in(self, span: Days?) -> Bool {
   limits = span else return true
-  @days is some(days) and days.is_within(limits)
+  written_days(@date) is some(days) and days.is_within(limits)
 }
 
 fn Entry.filled(self) -> Int { @numbers.count(number => number is not none) }
@@ -387,22 +387,18 @@ fn Grid.numbers_in(
   columns: [Int],
   mark: DecimalMark,
   edit units: [Unit],
-) -> List<Number?> {
-  var numbers = List<Number?>()
+) -> [Number?; 3] {
+  var numbers: [Number?; 3] = [none, none, none]
   for at, column in columns {
     cell = record.cells[column]
-    if is_missing(cell) {
-      numbers.push(none)
-      continue
-    }
-
+    if is_missing(cell) { continue }
     number =
       read_number(cell, mark) else fail Problem.not_a_number(record.line, @header[column], cell)
     if not units[at].admit(cell, number) {
       fail Problem.mixed_units(record.line, @header[column], cell)
     }
 
-    numbers.push(number)
+    numbers[at] = number
   }
 
   numbers
@@ -433,10 +429,10 @@ fn sort_by_date(edit entries: List<Entry>, is_reversed_already: Bool) -> Doubt? 
   if is_backward { none } else { doubt }
 }
 
-fn Entry.written_days(self) -> Days { @days else panic("every date was read") }
+fn Entry.days(self) -> Days { written_days(@date) else panic("every date was read") }
 
 fn check_fit(entries: [Entry], period: Period) {
-  misfits = entries.filter(entry => not period.can_hold(entry.written_days()))
+  misfits = entries.filter(entry => not period.can_hold(entry.days()))
   if misfits.min_by(entry => entry.line) is some(first) {
     fail Problem.outlasts_period(first.line, first.date, period)
   }
@@ -455,8 +451,8 @@ fn steps_of(take entries: List<Entry>, choice: Choice) -> (Steps, Int) {
   check_fit(entries, gathering.period)
   exponent = file_exponent - gathering.measure.extra_places
   rows = entries.map(entry => Row {
-    day: entry.written_days().first,
-    cells: entry.numbers.map(number => number?.in_units(exponent)),
+    day: entry.days().first,
+    cells: arrays.map(entry.numbers, number => number?.in_units(exponent)),
   })
 
   (gather(rows, gathering), exponent)
@@ -486,9 +482,8 @@ pub fn read_sheet(text: Str, choice: Choice) -> Sheet {
       "row {index + 1}"
     }
 
-    days = if choice.needs_dates() { written_days(date) } else { none }
-    entry = Entry { line: record.line, instant: instant_of(date), days, date, numbers }
-    if choice.needs_dates() and entry.filled() > 0 and days is none {
+    entry = Entry { line: record.line, instant: instant_of(date), date, numbers }
+    if choice.needs_dates() and entry.filled() > 0 and written_days(entry.date) is none {
       fail Problem.not_a_date(entry.line, entry.date)
     }
 
