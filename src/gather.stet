@@ -20,16 +20,57 @@ pub data Row { day: Date, cells: [Integer?; 3] }
 
 // In calendar order. Within a period, the rows keep their own.
 fn by_period(rows: [Row], period: Period) -> List<List<Row>> {
+  // A group is all of one period's rows, and no others.
+  claim every group in result {
+    group.size > 0
+      and group == rows.filter(row => period.number(row.day) == period.number(group[0].day))
+  }
+
+  // Every row's period has a group, and none has two.
+  claim every row in rows {
+    any group in result { period.number(group[0].day) == period.number(row.day) }
+  }
+
+  claim every at in 1..result.size {
+    period.number(result[at - 1][0].day) < period.number(result[at][0].day)
+  }
+
   groups = rows.group_by(row => period.number(row.day))
   groups.keys().sorted().map(number => copy groups.get(number) else panic("it's one of the keys"))
 }
 
 data Fraction { numerator: Integer, denominator: Int } where denominator > 0
 
+spec fn filled_cells(rows: [Row], dog: Dog) -> [Int] {
+  rows.filter_map(row => row.cells[Int(dog)]?.value())
+}
+
+// Whether `numerator` / `denominator` is exactly this measure of the cells.
+spec fn is_exact(measure: Measure, cells: [Int], numerator: Int, denominator: Int) -> Bool {
+  cells.size > 0 and match measure {
+    :mean => numerator * cells.size == cells.sum() * denominator
+    :sum => numerator == cells.sum() * denominator
+    :last => numerator == cells[cells.size - 1] * denominator
+  }
+}
+
 // Returns none if none of the dog's cells is filled.
 fn Measure.of(self, rows: [Row], dog: Dog) -> Fraction? {
+  claim (result is none) == (filled_cells(rows, dog).size == 0)
+  claim if result is some(value) {
+    is_exact(self, filled_cells(rows, dog), value.numerator.value(), value.denominator)
+  }
+
   var total = Integer.from_int(0), count = 0
-  for row in rows {
+  for at, row in rows {
+    invariant count == filled_cells(rows[..at], dog).size
+    invariant total.value()
+      == if self == :last {
+        filled_cells(rows[..at], dog).last() else 0
+      } else {
+        filled_cells(rows[..at], dog).sum()
+      }
+
     cell = row.cells[Int(dog)] else continue
     total = if self == :last { copy cell } else { total.add(cell) }
     count += 1
@@ -59,6 +100,8 @@ fn divide_exactly(multiple: Integer, factor: Integer) -> Integer {
 
 // Its numerator, once it has this denominator.
 fn Fraction.over(self, divisor: Integer) -> Integer {
+  claim result.value() * @denominator == @numerator.value() * divisor.value()
+
   @numerator.mul(divide_exactly(divisor, Integer.from_int(@denominator)))
 }
 
