@@ -80,7 +80,8 @@ fn Measure.of(self, rows: [Row], dog: Dog) -> Fraction? {
   Fraction { numerator: total, denominator: if self == :mean { count } else { 1 } }
 }
 
-data Step { date: Text, values: List<Fraction> } where values.size == 3
+// `day` is any one in its period.
+data Step { day: Date, values: [Fraction; 3] }
 
 fn common_denominator(steps: [Step]) -> Integer {
   var multiple = Integer.from_int(1)
@@ -105,6 +106,47 @@ fn Fraction.over(self, divisor: Integer) -> Integer {
   @numerator.mul(divide_exactly(divisor, Integer.from_int(@denominator)))
 }
 
+fn Step.over(self, divisor: Integer) -> Values {
+  claim every dog: Dog {
+    value = @values[Int(dog)]
+    result.of(dog).value() * value.denominator == value.numerator.value() * divisor.value()
+  }
+
+  Values {
+    first: @values[0].over(divisor),
+    second: @values[1].over(divisor),
+    third: @values[2].over(divisor),
+  }
+}
+
+// If a / b is c / d, and c / d is e / f, then a / b is e / f.
+proof fn equal_fractions(a: Int, b: Int, c: Int, d: Int, e: Int, f: Int) {
+  claim if d > 0 and a * d == c * b and c * f == e * d { a * f == e * b }
+
+  prove if a * d == c * b and c * f == e * d { (a * f - e * b) * d == 0 }
+}
+
+proof fn stays_exact(
+  measure: Measure,
+  cells: [Int],
+  value: Fraction,
+  numerator: Int,
+  divisor: Int,
+) {
+  require is_exact(measure, cells, value.numerator.value(), value.denominator)
+  require numerator * value.denominator == value.numerator.value() * divisor
+  claim is_exact(measure, cells, numerator, divisor)
+
+  equal_fractions(
+    numerator,
+    divisor,
+    value.numerator.value(),
+    value.denominator,
+    if measure == :last { cells[cells.size - 1] } else { cells.sum() },
+    if measure == :mean { cells.size } else { 1 },
+  )
+}
+
 // The values count in the cells' unit divided by `divisor`.
 pub data Steps {
   dates: List<Text>,
@@ -113,26 +155,65 @@ pub data Steps {
   incomplete_periods: List<Text> = [],  // These were left out.
 }
 
+spec fn period_cells(rows: [Row], period: Period, day: Date, dog: Dog) -> [Int] {
+  filled_cells(rows.filter(row => period.number(row.day) == period.number(day)), dog)
+}
+
 pub fn gather(rows: [Row], gathering: Gathering) -> Steps {
+  // Each step has the exact values of the period that it names, from all of its cells and no
+  // others.
+  claim every at, step in result.rows {
+    any day: Date {
+      result.dates[at] == gathering.period.label(day) and every dog: Dog {
+        cells = period_cells(rows, gathering.period, day, dog)
+        is_exact(gathering.measure, cells, step.of(dog).value(), result.divisor.value())
+      }
+    }
+  }
+
   var steps = List<Step>(), incomplete_periods = List<Text>()
   for group in by_period(rows, gathering.period) {
-    date = gathering.period.label(group[0].day)
-    values = Dog.all.filter_map(dog => gathering.measure.of(group, dog))
-    if values.size == 3 {
-      steps.push(Step { date, values })
-    } else if values.size > 0 {
-      incomplete_periods.push(date)
+    invariant every step in steps, dog: Dog {
+      value = step.values[Int(dog)]
+      is_exact(
+        gathering.measure,
+        period_cells(rows, gathering.period, step.day, dog),
+        value.numerator.value(),
+        value.denominator,
+      )
+    }
+
+    (day, measure) = (group[0].day, gathering.measure)
+    match (measure.of(group, :first), measure.of(group, :second), measure.of(group, :third)) {
+      (some(first), some(second), some(third)) =>
+        steps.push(Step { day, values: [first, second, third] })
+      (none, none, none) => {}
+      else => incomplete_periods.push(gathering.period.label(day))
     }
   }
 
   divisor = common_denominator(steps)
+  values = steps.map(step => step.over(divisor))
+  prove every at in 0..steps.size, dog: Dog {
+    is_exact(
+      gathering.measure,
+      period_cells(rows, gathering.period, steps[at].day, dog),
+      values[at].of(dog).value(),
+      divisor.value(),
+    )
+  } by {
+    stays_exact(
+      gathering.measure,
+      period_cells(rows, gathering.period, steps[at].day, dog),
+      steps[at].values[Int(dog)],
+      values[at].of(dog).value(),
+      divisor.value(),
+    )
+  }
+
   Steps {
-    dates: steps.map(step => copy step.date),
-    rows: steps.map(step => Values {
-      first: step.values[0].over(divisor),
-      second: step.values[1].over(divisor),
-      third: step.values[2].over(divisor),
-    }),
+    dates: steps.map(step => gathering.period.label(step.day)),
+    rows: values,
     divisor,
     incomplete_periods,
   }
