@@ -119,13 +119,7 @@ fn Step.over(self, divisor: Integer) -> Values {
   }
 }
 
-// If a / b is c / d, and c / d is e / f, then a / b is e / f.
-proof fn equal_fractions(a: Int, b: Int, c: Int, d: Int, e: Int, f: Int) {
-  claim if d > 0 and a * d == c * b and c * f == e * d { a * f == e * b }
-
-  prove if a * d == c * b and c * f == e * d { (a * f - e * b) * d == 0 }
-}
-
+// A value is as exact over another denominator.
 proof fn stays_exact(
   measure: Measure,
   cells: [Int],
@@ -136,15 +130,6 @@ proof fn stays_exact(
   require is_exact(measure, cells, value.numerator.value(), value.denominator)
   require numerator * value.denominator == value.numerator.value() * divisor
   claim is_exact(measure, cells, numerator, divisor)
-
-  equal_fractions(
-    numerator,
-    divisor,
-    value.numerator.value(),
-    value.denominator,
-    if measure == :last { cells[cells.size - 1] } else { cells.sum() },
-    if measure == :mean { cells.size } else { 1 },
-  )
 }
 
 // The values count in the cells' unit divided by `divisor`.
