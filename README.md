@@ -8,8 +8,32 @@ Turns three columns of a CSV into a cathedral window of braided dog leashes, as 
     ./leashes --show sample > bills.csv              # the sample's CSV
     ./leashes bills.csv Water Gas Electricity --title "Our Lady of the Meter" -o window.svg
     ./leashes bills.csv --show chronicle             # every crossing, in words
+    ./leashes weather.csv --by month --from 2023 --to 2025-06 -o window.svg
+    ./leashes ledger.csv --by quarter --take sum --date-order dmy -o window.svg
 
 If you name no columns, it takes the first three that hold numbers. `--help` has the other options.
+
+## Periods, spans and dates
+- **`--by day|week|month|quarter|year`** makes one step of each period, in calendar order, dated like
+  2025-03-09, 2025-W10 (an ISO week), 2025-03, 2025-Q1 or 2025. A timestamp belongs to the day written
+  in it, whatever its offset. A date that doesn't fit in one period, as 2025-03 by week, is refused.
+- **`--take mean|sum|last`** gives a period's value, by default the mean. Each column is gathered from
+  its own filled cells, so a ledger with one bill to a row can be drawn. A period with values for only
+  one or two columns is left out, even for a sum, and standard error says so. So write 0 where you paid
+  nothing. Crossings go by the exact values. Only a mean written under a dog is rounded, to two more
+  decimals than any chosen cell has.
+- **`--from DATE` and `--to DATE`** each take an ISO year, month or day, and include all of it. They work
+  alone or together, with or without `--by`. A row is kept if all of its date is in the span, so
+  `--from 2025-01-15` drops a row dated 2025-01. The whole file is still read, checked and ordered first.
+- **`--date-order dmy|mdy|ymd`** reads dates such as 31/01/2025, 1.2.2025 or 2025-1-2, with a four-digit
+  year and perhaps a 24-hour time (9:05 or 09:05:30). They then count as ISO dates, here and below, and
+  are shown as ISO ones. The order is never guessed.
+
+With any of these, every row that has a value needs a date that can be read.
+
+**A partly filled period gives a smaller sum, or a mean of fewer days,** and nothing marks it. That can
+make a crossing, most often in the first or last period, where the file or the span stops part way
+through. Choose `--from` and `--to` so that they take in whole periods.
 
 ## What it makes of a CSV
 - **Summary rows are left out.** A row is one if its date is exactly Total, Totals, Subtotal, Grand
@@ -18,17 +42,17 @@ If you name no columns, it takes the first three that hold numbers. `--help` has
   the dates', which `--date` chooses. If the rows are only numbered, just a column with no name, or one
   that's otherwise blank, can mark a summary. A summary's quotation marks still have to be valid CSV.
 - **A newest-first file is turned round,** equal dates included, if every date is an ISO one, none is
-  later than the one above it, and the last is earlier than the first. Rows that are left out don't
-  count. So use `--newest-first` if the dates are all equal, or aren't all ISO ones, or one is out of
-  place. If the days fall but each day's rows run forward, they come out backward within the day, and
-  only putting the time in the date mends that. `--no-sort` keeps the file's order.
+  later than the one above it, and the last is earlier than the first. Summaries, and rows left out for
+  a missing value, don't count. So use `--newest-first` if the dates are all equal, or aren't all ISO
+  ones, or one is out of place. If the days fall but each day's rows run forward, they come out backward
+  within the day, and only putting the time in the date mends that. `--no-sort` keeps the file's order.
 - **A file with no row of names is refused,** if every cell of its first row is a number or an ISO
   date. If those really are the names, name three columns. A blank cell is neither, so
   `,2023,2024,2025` is a row of names. But so is a first row of data that has a blank, an NA, a word or
   a date such as 1/2/25, and that row isn't walked.
 
 ## Reading the window
-- **The braid** climbs from the walker's fist, one row at a time, with higher values to the right.
+- **The braid** climbs from the walker's fist, one row or period at a time, with higher values to the right.
   Where two leashes cross, the dog whose value changed more is on top.
 - **The panes** on the right have the leader's colour (ruby, sapphire or emerald), and each lasts as
   long as that lead does. Those on the left show who is last (amber, amethyst or citrine). A key
@@ -39,8 +63,8 @@ If you name no columns, it takes the first three that hold numbers. `--help` has
   past another, so a few dates may be out of order. Only 95 dates fit, but you can hover over any
   crossing for its own.
 
-A few hundred rows look best. Nothing is ever smoothed away, so 100,000 rows of noise take 3 seconds,
-500 MB of memory and a file of 240 MB.
+A few hundred steps look best. Without `--by` nothing is smoothed away, so 100,000 rows of noise take
+3 seconds, 500 MB of memory and a file of 240 MB.
 
 ## What's proved, and what's tested
 Proved, for any rows of numbers, about the braid and the knot that every window and chronicle is made
@@ -58,19 +82,29 @@ from:
 - Tightening always ends, and leaves no slack: however you slide a leash past the other two's
   crossings, none comes next to one that undoes it. That needn't be the shortest braid (see NOTES.md).
 
+Proved about `--by`, for any dated rows that are left after the cut:
+- Each row goes into exactly one group, with all the rows of its period and no others, and the groups
+  are in the periods' order. Which period a day is in is only tested.
+- Each step has exactly the mean, sum or last of its period's filled cells, with no rounding. The
+  proofs above are then about those exact values. That each period with all three values becomes one
+  step, in order, and that the others are reported, is only tested.
+
 Proved about the command:
 - It saves no file but `--out`, and only after its checks have said that `--out` is safe to save to,
   and isn't the CSV that it read. The checks themselves are only tested.
 - It uses no clock, and no randomness but the seed's.
 
-Checked on every run: each move that tightens the braid is a legal one. That the program never stops
-on that check, or on any other of its own, is only tested.
+Checked on every run: each move that tightens the braid is a legal one, and putting the means over one
+denominator leaves no remainder. That the program never stops on those checks, or on any other of its
+own, is only tested.
 
 The proofs begin after the CSV has been read, and end before anything is drawn or put in words. These
 are only tested:
 - Reading the CSV: its row of names, its numbers in each notation, its decimal mark, mixed units,
   missing values, the line of a mistake, finding the dates, and sorting or reversing by them, with a
   warning where the order is a guess.
+- Reading dates with `--date-order`, which rows are in a span, the periods' names, and the rounding of a
+  written mean. A script compares the built program with Python's calendar and exact fractions.
 - That a summary row never makes or undoes a crossing. A test reads files with and without them.
 - All of the drawing, and the chronicle's words. Tests read the SVG back to check both scale bars,
   which leash is on top, each pane's colour, the key, the carved dates, and that each petal has the date of the
