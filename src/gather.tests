@@ -1,4 +1,3 @@
-import arrays
 import ./examples { Small }
 
 // The days lie on both sides of a new year, and are few enough to repeat.
@@ -10,7 +9,8 @@ fn Bill.day(self) -> Date {
 }
 
 fn Bill.row(self) -> Row {
-  Row { day: @day(), cells: arrays.map(@amounts, amount => amount.map(n => Integer.from_int(n))) }
+  cells = @amounts.map(amount => amount.map(n => Integer.from_int(n)))
+  Row { day: @day(), cells: [cells[0], cells[1], cells[2]] }
 }
 
 test "each period has the exact mean, sum or last of its own filled cells, or is left out" (

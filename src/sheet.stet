@@ -1,5 +1,4 @@
 // Takes three columns and their dates from a CSV.
-import arrays
 import big { Integer }
 import csv
 import unicode
@@ -431,6 +430,14 @@ fn sort_by_date(edit entries: List<Entry>, is_reversed_already: Bool) -> Doubt? 
 
 fn Entry.days(self) -> Days { written_days(@date) else panic("every date was read") }
 
+fn Entry.row(self, exponent: Int) -> Row {
+  [first, second, third] = @numbers
+  Row {
+    day: @days().first,
+    cells: [first?.in_units(exponent), second?.in_units(exponent), third?.in_units(exponent)],
+  }
+}
+
 fn check_fit(entries: [Entry], period: Period) {
   misfits = entries.filter(entry => not period.can_hold(entry.days()))
   if misfits.min_by(entry => entry.line) is some(first) {
@@ -450,12 +457,7 @@ fn steps_of(take entries: List<Entry>, choice: Choice) -> (Steps, Int) {
 
   check_fit(entries, gathering.period)
   exponent = file_exponent - gathering.measure.extra_places
-  rows = entries.map(entry => Row {
-    day: entry.days().first,
-    cells: arrays.map(entry.numbers, number => number?.in_units(exponent)),
-  })
-
-  (gather(rows, gathering), exponent)
+  (gather(entries.map(entry => entry.row(exponent)), gathering), exponent)
 }
 
 pub fn read_sheet(text: Str, choice: Choice) -> Sheet {
