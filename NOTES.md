@@ -56,17 +56,15 @@
   refused, with its line and text. A row with no chosen value may have any date.
 - A date that `--date-order` reads counts as an ISO one in every rule, from finding the row of names to
   sorting. It has the same separator twice, and one or two digits for its day, month and hour.
-- The file is read, checked and ordered whole, then cut to the span, then gathered. So a warning about
-  the order may give a line outside the span.
-- A row is in the span, or in a period, if all of its written date is. A timestamp belongs to the day
-  written in it, whatever its offset, and even at 24:00. 2025-W10 and 2025-Q1 date steps, but aren't
-  read as dates, in the file or after `--from` and `--to`.
-- With `--by`, each column is gathered from its own filled cells, so a row with any chosen value counts,
-  towards "newest first" too. `last` is the column's last filled cell in the rows' order. A period with
-  values for only one or two columns is left out, and standard error says so. One with none is skipped.
-- A mean is exact, except where it's written under a dog: there it has two more decimals than any chosen
-  cell, with halves away from zero and no trailing zeros. The scale's marks are no finer than that.
-- Every window has a key to its panes' colours, and its inscription says what `--by` took.
+- A span never changes the columns, the decimal mark or the order. So a warning about the order may
+  give a line outside it.
+- A timestamp at 24:00 belongs to the day written in it. 2025-W10 and 2025-Q1 date steps, but aren't read
+  as dates, in the file or after `--from` and `--to`.
+- With `--by`, a row with any chosen value counts, towards "newest first" too. `last` is the column's
+  last filled cell in the rows' order. A period with no values is skipped silently.
+- A mean under a dog has its halves rounded away from zero, and no trailing zeros. The scale's marks are
+  no finer than its last decimal place.
+- The inscription says what `--by` took, such as "monthly means" or "weekly last values".
 - Dogs that are level keep their places, and their leashes show as stripes. A crossing is dated by
   the first row in which the passer is ahead. Dogs that start level part without crossing.
 - After equal changes, the dog whose column was chosen first is on top, so that an even swap and its
