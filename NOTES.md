@@ -1,11 +1,10 @@
 # Notes
 
 ## Open questions about the spec
-- **Should a date that's too long for a period be refused even outside the span?** It isn't, since the
-  file is cut before it's gathered. So `--by month --from 2025` walks a file that has only yearly rows
-  before 2025. An unreadable date is refused wherever it is.
-- **Do cells outside the span count towards a written mean's decimals?** They do, as they do for the
-  decimal mark, so a period's mean is written alike whatever the span.
+- **What should `--scale log` do with a zero or a negative value?** No logarithmic scale has a place for
+  one, yet the file still has to make a window. Pinning it to the edge would break rule 5, and leaving
+  its row out would break rules 1 and 12. So if any value walked is zero or less, the whole window is
+  the linear one, and standard error names the first. One month with a bill of 0 is enough for that.
 
 ## Rules that must always hold
 1. Every crossing is a real overtaking, and every overtaking is a crossing. A tie isn't one.
@@ -20,6 +19,7 @@
 9. A summary row never makes or undoes a crossing.
 10. With `--by`, every filled cell in the span belongs to exactly one period, and no cell outside it does.
 11. Rounding never makes or hides a crossing, or changes who is on top.
+12. The chronicle and the rose are the same on either scale.
 
 ## Other rules
 - Numbers are compared exactly, as written. They may have a currency or percent sign, thousands in
@@ -58,12 +58,19 @@
   sorting. It has the same separator twice, and one or two digits for its day, month and hour.
 - A span never changes the columns, the decimal mark or the order. So a warning about the order may
   give a line outside it.
+- A date that's too long for its period is refused only inside the span. So `--by month --from 2025`
+  walks a file that has only yearly rows before 2025.
 - A timestamp at 24:00 belongs to the day written in it. 2025-W10 and 2025-Q1 date steps, but aren't read
   as dates, in the file or after `--from` and `--to`.
 - With `--by`, a row with any chosen value counts, towards "newest first" too. `last` is the column's
   last filled cell in the rows' order. A period with no values is skipped silently.
-- A mean under a dog has its halves rounded away from zero, and no trailing zeros. The scale's marks are
-  no finer than its last decimal place.
+- A mean under a dog has its halves rounded away from zero, and no trailing zeros. Cells outside the span
+  count towards its decimals. A linear scale's marks are no finer than its last decimal place.
+- With `--scale log`, equal distances are equal ratios, and the inscription says "on a logarithmic
+  scale". The scale runs between the nearest round numbers (1, 2 or 5 times a power of ten) that take in
+  every value walked, with one more on each side if those are the same.
+- A logarithmic scale marks all of its round numbers, if there are nine or fewer. Otherwise it marks
+  from three to nine evenly spaced powers of ten, so its ends may have no mark. No labels overlap.
 - The inscription says what `--by` took, such as "monthly means" or "weekly last values".
 - Dogs that are level keep their places, and their leashes show as stripes. A crossing is dated by
   the first row in which the passer is ahead. Dogs that start level part without crossing.
@@ -78,5 +85,5 @@
   chronicle with nothing before or after it. It refuses any other, even a sample's CSV or a chronicle
   with a line added, and there's no `--force`. It writes to pipes, devices and `/dev/stdout`.
 - The exit code is 1 for a file that can't be read, used or written, and 2 for a bad command line. That
-  includes `--take` without `--by`, `--by` with `--no-sort`, a DATE that's malformed or impossible, and a
-  span that ends before it begins.
+  includes `--take` without `--by`, `--by` with `--no-sort`, a DATE that's malformed or impossible, a
+  span that ends before it begins, and a `--scale` other than `linear` or `log`.
