@@ -22,6 +22,13 @@ pub fn Race.rows(self) -> List<Values> {
   rows_of(@steps.map(((a, b, c)) => (Int(a), Int(b), Int(c))))
 }
 
+// The same places in each row, but with values that fit a logarithmic scale, and are unevenly
+// spaced on either kind.
+pub fn Race.positive_rows(self) -> List<Values> {
+  values = [3, 8, 40, 60, 150, 900, 1300]
+  rows_of(@steps.map(((a, b, c)) => (values[a + 3], values[b + 3], values[c + 3])))
+}
+
 pub fn sheet_of(take rows: List<Values>, exponent: Int = 0) -> Sheet {
   dates = List.filled_by(rows.size, row => "day {row}")
   Sheet { names: ["Gas", "Power", "Water"], dates, rows, exponent, incomplete_lines: [] }

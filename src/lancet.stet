@@ -8,7 +8,7 @@ import ./paint {
   trailing_jewel,
 }
 import ./panes { Pane, cut_panes }
-import ./scale { Scale }
+import ./scale { Scale, ScaleKind, Tick }
 import ./walk { Walk }
 
 const scale_left = 225.0
@@ -21,7 +21,7 @@ const run_out = 26.0
 
 // Its glass lies between `top` and `bottom`, with a bar that shows the scale beyond each.
 pub type Lancet {
-  scale: Scale,
+  pub readonly scale: Scale,
   course: Course,
   top: F64,
   pub readonly bottom: F64,
@@ -41,8 +41,8 @@ fn leash_thickness(course: Course, height: F64) -> F64 {
   (0.16 * scale_width * height / length).clamp(1.0, full_thickness)
 }
 
-pub fn Lancet.new(walk: Walk, top: F64) -> Lancet {
-  scale = Scale(walk.sheet)
+pub fn Lancet.new(walk: Walk, top: F64, kind: ScaleKind = :linear) -> Lancet {
+  scale = Scale(walk.sheet, kind)
   course = Course(walk.sheet, scale)
   height = (38.0 * F64(course.steps())).clamp(1000.0, 2400.0)
   Lancet { scale, top, bottom: top + height, thickness: leash_thickness(course, height), course }
@@ -155,9 +155,19 @@ fn Lancet.scale_lines(self) -> Html {
   "<path d='{path}' stroke='#fff3cf' stroke-opacity='0.5' stroke-width='1.5' stroke-dasharray='2 7'/>"
 }
 
+// On a logarithmic scale, two marks may be closer than an even share of the bar.
+fn label_room(ticks: [Tick]) -> F64 {
+  var room = min(scale_width / F64(ticks.size), 104.0)
+  for at in 1..ticks.size {
+    room = min(room, 0.9 * scale_width * (ticks[at].position - ticks[at - 1].position))
+  }
+
+  room
+}
+
 fn Lancet.scale_bar(self, top: F64) -> Html {
   ticks = @scale.ticks()
-  widest = Lettering { size: 24.0, room: min(scale_width / F64(ticks.size), 104.0), colour: ink }
+  widest = Lettering { size: 24.0, room: label_room(ticks), colour: ink }
   lettering = Lettering {
     ..widest,
     size: ticks.map(tick => widest.size_for(tick.label)).min() else widest.size,

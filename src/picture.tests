@@ -2,6 +2,7 @@
 import html
 import ./braid { Dog, Values }
 import ./examples { sheet_of }
+import ./scale { ScaleKind }
 import ./walk { Walk }
 import ./window { draw_window }
 
@@ -22,8 +23,8 @@ pub fn read_svg(svg: Str) -> Element {
   panic("the picture doesn't end")
 }
 
-pub fn window_of(rows: [Values]) -> Element {
-  read_svg(draw_window(Walk(sheet_of(copy rows)), "Title", seed: 0))
+pub fn window_of(rows: [Values], kind: ScaleKind = :linear) -> Element {
+  read_svg(draw_window(Walk(sheet_of(copy rows)), "Title", seed: 0, kind))
 }
 
 pub fn Element.get(self, attribute: Str) -> Str { @tag.get(attribute) else "" }

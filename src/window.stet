@@ -8,6 +8,7 @@ import ./paint {
   Lettering, centre, glass_left, glass_right, gold, jewel_gradients, lead, point, width,
 }
 import ./rose { draw_rose }
+import ./scale { Scale, ScaleKind }
 import ./walk { Walk }
 import ./walker { draw_walker, panel_height }
 
@@ -67,10 +68,11 @@ fn frame(sill: F64) -> Html {
 // `is_window` knows a window by these, even one from an older version, so they have to stay last.
 const last_words = "◆ marks a crossing that holds fast when the braid is pulled tight in the rose."
 
-fn inscription(walk: Walk, title: Str, top: F64) -> Html {
+fn inscription(walk: Walk, scale: Scale, title: Str, top: F64) -> Html {
   dates = walk.sheet.dates
   taken = if walk.sheet.gathering is some(gathering) { "{gathering.description()} " } else { "" }
-  span = "{walk.sheet.names.join(" · ")}, {taken}from {dates[0]} to {dates[dates.size - 1]}"
+  scaled = if scale is :log(_) { ", on a logarithmic scale" } else { "" }
+  span = "{walk.sheet.names.join(" · ")}, {taken}from {dates[0]} to {dates[dates.size - 1]}{scaled}"
   small = Lettering { size: 20.0, room: 1100.0, colour: "#a99e8a" }
   Html.join([
     Lettering { size: 52.0, room: 1080.0, colour: gold }.write(title, centre, top),
@@ -84,9 +86,9 @@ fn inscription(walk: Walk, title: Str, top: F64) -> Html {
   ])
 }
 
-pub fn draw_window(walk: Walk, title: Str, seed: Int) -> Text {
+pub fn draw_window(walk: Walk, title: Str, seed: Int, kind: ScaleKind = :linear) -> Text {
   var rng = random.new(seed)
-  lancet = Lancet(walk, lancet_top)
+  lancet = Lancet(walk, lancet_top, kind)
   sill = lancet.bottom + bar_height + panel_height
   height = sill + 330.0 + key_height
   picture: Html = """
@@ -103,7 +105,7 @@ pub fn draw_window(walk: Walk, title: Str, seed: Int) -> Text {
     {draw_rose(walk)}
     {lancet.dates(walk)}{lancet.lasting_marks(walk)}
     {draw_key(walk.sheet, sill + 310.0)}
-    {inscription(walk, title, sill + 120.0)}
+    {inscription(walk, lancet.scale, title, sill + 120.0)}
     </svg>
 
     """

@@ -36,6 +36,15 @@ fn ticks_on(bar: Element) -> List<(F64, F64)> {
   labels.map(label => (number_in(label.get("x")), number_in(label.text)))
 }
 
+fn ticks_on_both_bars(window: Element) -> List<(F64, F64)> {
+  [ticks, other_ticks] = window.all_with("class", "scale").map(bar => ticks_on(bar)) else {
+    panic("there's a bar at each end")
+  }
+
+  expect ticks == other_ticks
+  ticks
+}
+
 // The heights of the rows, and where this leash is in each. A piece's first knot only joins it to
 // the piece before, and the very last knot is on the bar.
 fn Reading.rows_of(self, dog: Dog) -> List<(F64, F64)> {
@@ -65,11 +74,7 @@ test "every value can be read off the scale, from any leash" (
   )
   rows = examples.rows_of(spread)
   window = read_svg(draw_window(Walk(sheet_of(copy rows, exponent)), "Title", seed: 0))
-  [ticks, other_ticks] = window.all_with("class", "scale").map(bar => ticks_on(bar)) else {
-    panic("there's a bar at each end")
-  }
-
-  expect ticks == other_ticks
+  ticks = ticks_on_both_bars(window)
   (left, low) = ticks[0]
   (right, high) = ticks[ticks.size - 1]
 
@@ -112,8 +117,11 @@ test "where two leashes swap sides, the one that moved further is painted later"
 }
 
 test "so it is at every crossing, even one that passes by way of a tie" (race: Race) {
-  rows = race.rows()
-  reading = read_leashes(window_of(rows))
+  check_top_dogs(race.rows())
+}
+
+fn check_top_dogs(rows: [Values], kind: ScaleKind = :linear) {
+  reading = read_leashes(window_of(rows, kind))
   heights = reading.rows_of(:first).map(knot => knot.1)
   for crossing in braid.weave(rows).crossings {
     event = crossing.event
@@ -135,8 +143,8 @@ fn carved_dates(window: Element, anchor: Str) -> List<(Int, F64)> {
   })
 }
 
-fn check_dates(rows: [Values]) {
-  window = window_of(rows)
+fn check_dates(rows: [Values], kind: ScaleKind = :linear) {
+  window = window_of(rows, kind)
   heights = read_leashes(window).rows_of(:first).map(knot => knot.1)
   left = carved_dates(window, "end")
   expect left[0].0 == 0 and left[left.size - 1].0 == rows.size - 1
@@ -173,8 +181,8 @@ test "so they are where there's no room for every date" {
 }
 
 // Probes between the leashes, four times in each step, wherever they leave room.
-fn check_panes(rows: [Values]) {
-  window = window_of(rows)
+fn check_panes(rows: [Values], kind: ScaleKind = :linear) {
+  window = window_of(rows, kind)
   panes = window.glass_in("panes")
   straps = window.by_id("braid").children.filter_map(child => child.strap())
   expect straps.all(strap => strap.colour == leading_colours[Int(strap.dog)])
@@ -317,8 +325,8 @@ fn tangle_in(trails: Trails) -> DrawnTangle {
   tangle
 }
 
-fn check_tangle(rows: [Values]) {
-  window = window_of(rows)
+fn check_tangle(rows: [Values], kind: ScaleKind = :linear) {
+  window = window_of(rows, kind)
   expect tangle_in(trails_in_rose(window)) == tangle_in(trails_in_braid(window))
 }
 
@@ -331,4 +339,87 @@ test "so it does in a crowded rose" {
   check_tangle(
     examples.rows_of(List.filled_by(300, _ => (rng.below(9), rng.below(9), rng.below(9))))
   )
+}
+
+const rent: [(Int, Int, Int); 5] = [
+  (200, 120, 70),
+  (1150, 95, 72),
+  (1150, 60, 68),
+  (1210, 24, 65),
+  (1210, 66, 64),
+]
+
+test "on a logarithmic scale, 20 to 200 is as wide as 200 to 2,000" {
+  window = window_of(examples.rows_of(rent), :log)
+  ticks = ticks_on_both_bars(window)
+  expect ticks.map(tick => tick.1) == [20.0, 50.0, 100.0, 200.0, 500.0, 1000.0, 2000.0]
+  expect (ticks[0].0, ticks[3].0, ticks[6].0) == (225.0, 600.0, 975.0)
+  expect read_leashes(window).rows_of(:first)[0].0 == 600.0
+}
+
+fn place_by_ratio(ticks: [(F64, F64)], value: F64) -> F64 {
+  (left, low) = ticks[0]
+  (right, high) = ticks[ticks.size - 1]
+  left + (right - left) * (value / low).ln() / (high / low).ln()
+}
+
+test "every value can be read off that scale too, from any leash" (race: Race) {
+  rows = race.positive_rows()
+  window = window_of(rows, :log)
+  ticks = ticks_on_both_bars(window)
+
+  // Places are rounded to a hundredth, and so are the marks that they're measured from.
+  for (x, label) in ticks { expect x.is_near(place_by_ratio(ticks, label), 0.02) }
+
+  reading = read_leashes(window)
+  for dog in Dog.all {
+    knots = reading.rows_of(dog)
+    expect knots.size == rows.size
+    for row, (x, _) in knots {
+      value = rows[row].of(dog).to_float() else panic("the values are small")
+      expect x.is_near(place_by_ratio(ticks, value), 0.02) and 225.0 <= x <= 975.0
+    }
+  }
+}
+
+test "on it, the same dogs are on top, and the dates, panes and tangle are right" (race: Race) {
+  rows = race.positive_rows()
+  check_top_dogs(rows, :log)
+  check_dates(rows, :log)
+  check_panes(rows, :log)
+  check_tangle(rows, :log)
+}
+
+test "the rose is the same on either scale" (race: Race) {
+  rows = race.positive_rows()
+  expect window_of(rows, :log).by_id("rose") == window_of(rows, :linear).by_id("rose")
+}
+
+fn inscribed(triples: [(Int, Int, Int)], kind: ScaleKind) -> List<Text> {
+  lines = window_of(examples.rows_of(triples), kind).children.map(child => copy child.text)
+  lines.filter(line => line.contains(" · "))
+}
+
+test "the inscription says so only if the scale is logarithmic" {
+  expect inscribed(rent, :log)
+    == ["Gas · Power · Water, from day 0 to day 4, on a logarithmic scale"]
+  expect inscribed(rent, :linear) == ["Gas · Power · Water, from day 0 to day 4"]
+  expect inscribed([(1, 2, 3), (1, 0, 3)], :log) == ["Gas · Power · Water, from day 0 to day 1"]
+}
+
+test "its labels stay apart, even where they're long and the ends have no mark" {
+  (low, high) = each((2, 5), (5, 200), (2, 500), (1, 100_000_000), (2, 5_000_000_000), (2, 5000))
+  sheet = sheet_of(examples.rows_of([(low, low, low), (high, high, high)]), each(-8, -2, 0, 4))
+  window = read_svg(draw_window(Walk(sheet), "Title", seed: 0, :log))
+  for bar in window.all_with("class", "scale") {
+    labels = bar.children.filter(child => child.tag.name == "text")
+
+    // This allows for a font that's a tenth wider than the drawing expects.
+    spans = labels.map(label => {
+      half = 0.32 * number_in(label.get("font-size")) * F64(label.text.size)
+      (number_in(label.get("x")) - half, number_in(label.get("x")) + half)
+    })
+
+    for at in 1..spans.size { expect spans[at - 1].1 < spans[at].0 }
+  }
 }
