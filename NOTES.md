@@ -66,11 +66,7 @@
   last filled cell in the rows' order. A period with no values is skipped silently.
 - A mean under a dog has its halves rounded away from zero, and no trailing zeros. Cells outside the span
   count towards its decimals. A linear scale's marks are no finer than its last decimal place.
-- With `--scale log`, equal distances are equal ratios, and the inscription says "on a logarithmic
-  scale". The scale runs between the nearest round numbers (1, 2 or 5 times a power of ten) that take in
-  every value walked, with one more on each side if those are the same.
-- A logarithmic scale marks all of its round numbers, if there are nine or fewer. Otherwise it marks
-  from three to nine evenly spaced powers of ten, so its ends may have no mark. No labels overlap.
+- A scale's labels shrink until none overlap.
 - The inscription says what `--by` took, such as "monthly means" or "weekly last values".
 - Dogs that are level keep their places, and their leashes show as stripes. A crossing is dated by
   the first row in which the passer is ahead. Dogs that start level part without crossing.

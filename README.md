@@ -10,6 +10,7 @@ Turns three columns of a CSV into a cathedral window of braided dog leashes, as 
     ./leashes bills.csv --show chronicle             # every crossing, in words
     ./leashes weather.csv --by month --from 2023 --to 2025-06 -o window.svg
     ./leashes ledger.csv --by quarter --take sum --date-order dmy -o window.svg
+    ./leashes bills.csv Rent Gas Electricity --scale log -o window.svg
 
 If you name no columns, it takes the first three that hold numbers. `--help` has the other options.
 
@@ -34,6 +35,20 @@ With any of these, every row that has a value needs a date that can be read.
 **A partly filled period gives a smaller sum, or a mean of fewer days,** and nothing marks it. That can
 make a crossing, most often in the first or last period, where the file or the span stops part way
 through. Choose `--from` and `--to` so that they take in whole periods.
+
+## Small dogs beside a big one
+**`--scale linear|log`** chooses the tall window's scale, by default the linear one. With `log`, equal
+distances are equal ratios, so 20 to 200 is as wide as 200 to 2,000, and the inscription says "on a
+logarithmic scale".
+- **It runs between round numbers** (1, 2 or 5 times a power of ten): the nearest at or below the smallest
+  value walked, and the nearest at or above the largest. If those are the same, it takes in one more on
+  each side. Both bars mark all of its round numbers, if there are nine or fewer. Otherwise they mark
+  from three to nine evenly spaced powers of ten, so its ends may have no mark.
+- **Zero and negative values have no place on it.** If any value walked is one, you get the linear window,
+  and standard error names the first. Only the steps count, after `--from`, `--to` and `--by`, so a refund
+  does no harm if its month's sum is above zero.
+- **The chronicle, the rose and the values under the dogs don't change.** The dog on top is still the one
+  that changed by the larger amount, though its leash may now swing less: 100 to 30 passes over 2 to 40.
 
 ## What it makes of a CSV
 - **Summary rows are left out.** A row is one if its date is exactly Total, Totals, Subtotal, Grand

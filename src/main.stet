@@ -5,6 +5,7 @@ import ./calendar { DateOrder, Limit, Period, span_of }
 import ./gather { Gathering, Measure }
 import ./number { DecimalMark }
 import ./sample { sample_csv }
+import ./scale { ScaleKind, first_not_positive }
 import ./sheet { Choice, Sheet, read_sheet }
 import ./walk { Walk, chronicle_ending, is_chronicle }
 import ./window { draw_window, is_window, window_ending }
@@ -40,6 +41,8 @@ data Options {
   newest_first: Bool,  // the file starts with its latest row (falling ISO dates don't need this)
   no_sort: Bool,  // don't sort the rows by their ISO dates
   decimal: DecimalMark?,  // the file's decimal mark, if its numbers don't show it
+  // with log, equal distances are equal ratios, if all values are above 0
+  scale: ScaleKind = :linear,
   title: Text = "The Window of Three Leashes",  // the words carved below the window
   seed: Int = 0,  // chooses the sample and the breeds
   show: Product = :window,  // what to make
@@ -65,6 +68,7 @@ Options is cli.Cli {
   period as "--by PERIOD",
   measure as "--take",
   decimal as "--decimal",
+  scale as "--scale",
   show as "--show",
   out as "-o --out"
 }
@@ -158,6 +162,15 @@ fn load_sheet(text: Str, options: Options) -> Sheet {
   sheet
 }
 
+fn make_window(walk: Walk, options: Options) -> Text {
+  if options.scale == :log and first_not_positive(walk.sheet) is some((row, dog)) {
+    culprit = "{walk.sheet.dates[row]}: {walk.sheet.name(dog)}"
+    say("{culprit} is zero or less, which a logarithmic scale can't show, so the scale is linear")
+  }
+
+  draw_window(walk, options.title, options.seed, options.scale)
+}
+
 fn run(options: Options) {
   claim before io.save_or_print(saved, _) {
     saved == options.out?.path()
@@ -169,7 +182,7 @@ fn run(options: Options) {
 
   csv = read_csv(options)
   output = match options.show {
-    :window => draw_window(Walk(load_sheet(csv, options)), options.title, options.seed)
+    :window => make_window(Walk(load_sheet(csv, options)), options)
     :chronicle => Walk(load_sheet(csv, options)).chronicle()
     :sample => csv
   }
