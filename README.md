@@ -104,6 +104,14 @@ Proved about `--by`, for any dated rows that are left after the cut:
   proofs above are then about those exact values. That each period with all three values becomes one
   step, in order, and that the others are reported, is only tested.
 
+Proved about `--scale log`:
+- The scale is logarithmic just when it's asked for and every value walked is above zero.
+- For any value above zero, the round numbers that are found on each side of it are exactly the nearest.
+  That the scale's ends are taken from the smallest and largest values, and widened if they're the same,
+  is only tested.
+- The round numbers that are chosen for marks are all of those between the ends, if there are nine or
+  fewer, or else from three to nine of them, in order. Their places and labels are only tested.
+
 Proved about the command:
 - It saves no file but `--out`, and only after its checks have said that `--out` is safe to save to,
   and isn't the CSV that it read. The checks themselves are only tested.
@@ -125,6 +133,9 @@ are only tested:
   which leash is on top, each pane's colour, the key, the carved dates, and that each petal has the date of the
   crossing beside it. They also follow the painted leashes, to check that the rose shows the braid's
   tangle. Others check that the curves cross only where the data does.
+- That equal distances on a logarithmic scale are equal ratios, that its labels stay apart, and that it
+  changes neither the chronicle, the rose nor the values under the dogs. A script compares the built
+  program's windows with exact fractions. The labels' widths are estimates, since the viewer chooses the font.
 - That `--out` replaces only a window, a chronicle or an empty file, whatever the input and through
   links too, and that a run that fails or is killed leaves no half-written file.
 

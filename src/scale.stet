@@ -111,6 +111,17 @@ fn LogScale.position(self, value: Integer) -> F64 {
 
 // All of the round numbers if they fit, or else evenly spaced powers of ten.
 fn marked_ranks(first: Int, last: Int) -> List<Int> {
+  require first < last
+  claim if last - first + 1 <= 9 {
+    result == range_list(first, last + 1)
+  } else {
+    3 <= result.size <= 9
+  }
+
+  // No mark is off the scale, repeated or out of order.
+  claim every rank in result { first <= rank <= last }
+  claim every at in 1..result.size { result[at - 1] < result[at] }
+
   if last - first < max_ticks {
     return List.filled_by(last - first + 1, index => first + index)
   }
@@ -133,10 +144,12 @@ fn LogScale.ticks(self) -> List<Tick> {
 
 // The row and dog of the first value that a logarithmic scale has no place for.
 pub fn first_not_positive(sheet: Sheet) -> (Int, Dog)? {
+  claim (result is none) == every values in sheet.rows, dog: Dog { values.of(dog).value() > 0 }
+
   for row, values in sheet.rows {
-    for dog in Dog.all {
-      if values.of(dog).sign() <= 0 { return (row, dog) }
-    }
+    invariant every earlier in sheet.rows[..row], dog: Dog { earlier.of(dog).value() > 0 }
+
+    if Dog.all.first_where(dog => values.of(dog).sign() <= 0) is some(dog) { return (row, dog) }
   }
 
   none
@@ -144,6 +157,9 @@ pub fn first_not_positive(sheet: Sheet) -> (Int, Dog)? {
 
 // It's linear, whatever was asked for, unless every value is above zero.
 pub fn Scale.new(sheet: Sheet, kind: ScaleKind = :linear) -> Scale {
+  claim (result is :log(_))
+    == (kind == :log and every values in sheet.rows, dog: Dog { values.of(dog).value() > 0 })
+
   if kind == :log and first_not_positive(sheet) is none { return :log(LogScale(sheet)) }
   :linear(LinearScale(sheet))
 }
