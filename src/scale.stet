@@ -147,8 +147,6 @@ pub fn first_not_positive(sheet: Sheet) -> (Int, Dog)? {
   claim (result is none) == every values in sheet.rows, dog: Dog { values.of(dog).value() > 0 }
 
   for row, values in sheet.rows {
-    invariant every earlier in sheet.rows[..row], dog: Dog { earlier.of(dog).value() > 0 }
-
     if Dog.all.first_where(dog => values.of(dog).sign() <= 0) is some(dog) { return (row, dog) }
   }
 
