@@ -105,7 +105,8 @@ Proved about `--by`, for any dated rows that are left after the cut:
   step, in order, and that the others are reported, is only tested.
 
 Proved about `--scale log`:
-- The scale is logarithmic just when it's asked for and every value walked is above zero.
+- The scale is logarithmic just when it's asked for and every value walked is above zero. Passing the
+  option on to it, the inscription and the warning are only tested.
 - For any value above zero, the round numbers that are found on each side of it are exactly the nearest.
   That the scale's ends are taken from the smallest and largest values, and widened if they're the same,
   is only tested.
