@@ -82,58 +82,56 @@ A few hundred steps look best. Without `--by` nothing is smoothed away, so 100,0
 3 seconds, 500 MB of memory and a file of 240 MB.
 
 ## What's proved, and what's tested
-Proved, for any rows of numbers, about the braid and the knot that every window and chronicle is made
-from:
-- A dog gets a crossing in just those rows where it's ahead of another that it was behind when they
-  last differed, and it gets exactly one. So touching is no crossing, and passing by way of a tie is one.
+The proofs begin after the CSV has been read, and end before anything is drawn or put in words. Handing
+your options and numbers to the proved parts, and from one part to the next, is only tested.
+
+Proved about the braid and the rose, for any rows of numbers:
+- Every overtaking is exactly one crossing, in the first row where the passer is ahead, and nothing else
+  is a crossing. A tie isn't one, but a dog that passes by way of a tie still gets its crossing.
 - The dog that changed more since the row before is on top, or after equal changes the one that was
   chosen first.
-- The crossings are in the rows' order. In the braid and in the rose, each is between the two dogs
-  that it names, which are side by side there, and together they lead from the first row's order to
-  the last's.
-- The rose's braid has exactly the tangle of the full one. (They have the same twist and Burau
-  matrix, which is known to settle that for three strands.) Each of its crossings is one of the full
-  braid's, with the same dogs, row and top dog, and none is used twice.
+- The braid's crossings are in the rows' order.
+- In the braid and in the rose, each crossing swaps two dogs that are side by side. Together they take the
+  dogs from their starting order to their finishing order.
+- The rose has exactly the tangle of the full braid. (The proof compares their twist and Burau matrix,
+  which is known to settle that for three strands.)
+- Each of the rose's crossings is one of the braid's, with the same dogs, row and top dog, and none is
+  used twice.
 - Tightening always ends, and leaves no slack: however you slide a leash past the other two's
-  crossings, none comes next to one that undoes it. That needn't be the shortest braid (see NOTES.md).
+  crossings, none comes next to one that undoes it. It needn't be the shortest braid with that tangle.
 
-Proved about `--by`, for any dated rows that are left after the cut:
-- Each row goes into exactly one group, with all the rows of its period and no others, and the groups
-  are in the periods' order. Which period a day is in is only tested.
-- Each step has exactly the mean, sum or last of its period's filled cells, with no rounding. The
-  proofs above are then about those exact values. That each period with all three values becomes one
-  step, in order, and that the others are reported, is only tested.
+Proved about `--by`, for the rows within `--from` and `--to`:
+- Each row counts towards its own period and no other, and the periods are taken in order. Which period a
+  day is in is only tested.
+- Each step has exactly the mean, sum or last of its period's filled cells, with no rounding. That each
+  period with all three values becomes one step, in order, and that the others are reported, is only tested.
 
 Proved about `--scale log`:
-- The scale is logarithmic just when it's asked for and every value walked is above zero. Passing the
-  option on to it, the inscription and the warning are only tested.
-- For any value above zero, the round numbers that are found on each side of it are exactly the nearest.
-  That the scale's ends are taken from the smallest and largest values, and widened if they're the same,
-  is only tested.
-- The round numbers that are chosen for marks are all of those between the ends, if there are nine or
-  fewer, or else from three to nine of them, in order. Their places and labels are only tested.
+- The scale is logarithmic if you ask for it and every value walked is above zero, and otherwise linear.
+- The nearest round numbers on each side of a value are found exactly. That the scale's ends are those of
+  the smallest and largest values, widened if they're the same, is only tested.
+- Every round number between the ends is chosen for a mark, if there are nine or fewer. Otherwise three
+  to nine of them are. Either way they're in order. Their places and labels are only tested.
 
 Proved about the command:
-- It saves no file but `--out`, and only after its checks have said that `--out` is safe to save to,
-  and isn't the CSV that it read. The checks themselves are only tested.
+- It saves no file but `--out`, and only after checking that `--out` is safe to save to, and isn't the
+  CSV that it read. That those checks give the right answers is only tested.
 - It uses no clock, and no randomness but the seed's.
 
-Checked on every run: each move that tightens the braid is a legal one, and putting the means over one
-denominator leaves no remainder. That the program never stops on those checks, or on any other of its
-own, is only tested.
+Checked on every run: each move that tightens the braid is a legal one, and no mean loses a remainder on
+its way into the braid. The program stops if one of its own checks fails. That none ever does is only tested.
 
-The proofs begin after the CSV has been read, and end before anything is drawn or put in words. These
-are only tested:
-- Reading the CSV: its row of names, its numbers in each notation, its decimal mark, mixed units,
-  missing values, the line of a mistake, finding the dates, and sorting or reversing by them, with a
+These are only tested too:
+- Reading the CSV: its separator, its row of names, its numbers in each notation, its decimal mark, mixed
+  units, missing values, the line of a mistake, finding the dates, and sorting or reversing by them, with a
   warning where the order is a guess.
 - Reading dates with `--date-order`, which rows are in a span, the periods' names, and the rounding of a
   written mean. A script compares the built program with Python's calendar and exact fractions.
 - That a summary row never makes or undoes a crossing. A test reads files with and without them.
-- All of the drawing, and the chronicle's words. Tests read the SVG back to check both scale bars,
-  which leash is on top, each pane's colour, the key, the carved dates, and that each petal has the date of the
-  crossing beside it. They also follow the painted leashes, to check that the rose shows the braid's
-  tangle. Others check that the curves cross only where the data does.
+- All of the drawing, the chronicle's words and the warnings. Tests read the SVG back to check both
+  scale bars, which leash is on top, each pane's colour, the key, the carved dates, and that each petal has
+  the date of the crossing beside it. They also follow the painted leashes, to check that the rose shows the
+  braid's tangle. Others check that the curves cross only where the data does.
 - That equal distances on a logarithmic scale are equal ratios, that its labels stay apart, and that it
   changes neither the chronicle, the rose nor the values under the dogs. A script compares the built
   program's windows with exact fractions. The labels' widths are estimates, since the viewer chooses the font.
