@@ -1,10 +1,7 @@
 # Notes
 
 ## Open questions about the spec
-- **What should `--scale log` do with a zero or a negative value?** No logarithmic scale has a place for
-  one, yet the file still has to make a window. Pinning it to the edge would break rule 5, and leaving
-  its row out would break rules 1 and 12. So if any value walked is zero or less, the whole window is
-  the linear one, and standard error names the first. One month with a bill of 0 is enough for that.
+None.
 
 ## Rules that must always hold
 1. Every crossing is a real overtaking, and every overtaking is a crossing. A tie isn't one.
