@@ -148,6 +148,23 @@ test "dates that leave no doubt get no warning" with scenarios {
   })
 }
 
+const kept_in_order = "leashes: no date is an ISO one, so the rows keep the file's order. If that's wrong, see --date-order and --newest-first\n"
+
+test "a bank's export isn't walked backward without a word" with scenarios {
+  with_tool(() => {
+    input = "Date,Gas,Power,Water\n02/01/2025,6,5,9\n01/01/2025,1,5,9\n"
+    expect run_command("- --show chronicle", input: input) == CommandResult {
+      stdout: "* 01/01/2025: Power overtakes Gas, passing under\n1 crossing, 1 left in the rose (*)\n",
+      stderr: kept_in_order,
+    }
+
+    for advice in ["--newest-first", "--date-order dmy"] {
+      told = run_command("- Gas Power Water --date Date --show chronicle {advice}", input: input)
+      expect told.stdout.contains("Gas overtakes Power") and told.stderr == ""
+    }
+  })
+}
+
 // What the date does from one reading to the next, as they were really taken.
 table Tick    | minutes: Int {
   later       | 30
