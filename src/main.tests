@@ -209,6 +209,42 @@ test "a log is told in the order that it was taken, or else with a warning" (
   })
 }
 
+// Ways to write a day that can't be sorted. A count may pass through numbers that look like years.
+table Unreadable | prefix: Str   | first: Int | suffix: Str     | is_whole: Bool {
+  slashed        | ""            | 10         | "/01/2025"      | false
+  worded         | "Jan "        | 1          | ""              | false
+  short_hour     | "2025-01-"    | 10         | " 9:00"         | false
+  named_zone     | "2025-01-"    | 10         | " 10:00:00 UTC" | false
+  fraction       | ""            | 1          | ".5"            | false
+  year_and_month | "2025"        | 10         | ""              | true
+  countdown      | ""            | -2         | ""              | true
+  like_years     | ""            | 999        | ""              | true
+  long_serial    | "98765432109" | 9876543210 | ""              | true
+}
+
+type Later = Int where 0 <= it <= 2
+
+test "dates that can't be read keep the file's order, silently only if they count up or an option says so" (
+  readings: List<(Later, u8)>,
+  style: Unreadable,
+) with scenarios {
+  with_tool(() => {
+    var rows: List<(Later, u8)> = [(0, 0)]
+    rows.extend(readings)
+    rows.push((2, 255))
+    if each(false, true) { rows.sort_by(row => row.0) }
+    if each(false, true) { rows.reverse() }
+    lines = rows.map(((day, a)) => "{style.prefix}{style.first + day}{style.suffix},{a},99,199")
+    as_given = chronicle_of(lines, " --no-sort")
+    expect as_given.exit_code == 0 and as_given.stderr == ""
+    expect chronicle_of(lines.reversed(), " --newest-first") == as_given
+
+    counts_up = style.is_whole and rows.map(row => row.0).is_sorted()
+    expect chronicle_of(lines)
+      == CommandResult { ..as_given, stderr: if counts_up { "" } else { kept_in_order } }
+  })
+}
+
 test "a log whose clock never goes back is told in the order that it was taken, from either end" (
   readings: List<(Bool, u8)>,
 ) with scenarios {
