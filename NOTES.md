@@ -48,6 +48,8 @@ None.
   began, is reversed whole, equal dates included. If any were equal, standard error says so.
 - Any other doubtful order is drawn, with a warning that gives a line: if sorting does anything but
   reverse distinct dates, or if only some of the dates are ISO ones (unless all are whole numbers).
+- Among whole numbers that aren't all ISO dates, as in 1001, 1000, 999, none counts as one. So they get the
+  warning for a file with no ISO date if they ever fall. Only the dates of rows that are kept count for it.
 - With `--by`, `--from`, `--to` or `--date-order`, there has to be a date column, and every row with a
   chosen value needs a date that can be read, even outside the span. The first that has none is
   refused, with its line and text. A row with no chosen value may have any date.

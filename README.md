@@ -61,6 +61,10 @@ logarithmic scale".
   a missing value, don't count. So use `--newest-first` if the dates are all equal, or aren't all ISO
   ones, or one is out of place. If the days fall but each day's rows run forward, they come out backward
   within the day, and only putting the time in the date mends that. `--no-sort` keeps the file's order.
+- **If no date is an ISO one, the rows keep the file's order,** and standard error says so, since
+  02/01/2025 above 01/01/2025 would be walked backward. Add `--date-order` to have such dates read, or
+  `--newest-first` to turn the file round. There's no warning with `--newest-first` or `--no-sort`, or if the
+  dates are whole numbers that never fall.
 - **A file with no row of names is refused,** if every cell of its first row is a number or an ISO
   date. If those really are the names, name three columns. A blank cell is neither, so
   `,2023,2024,2025` is a row of names. But so is a first row of data that has a blank, an NA, a word or

@@ -80,13 +80,13 @@ test "summary rows are reported apart from missing values" with scenarios {
     story = "* Feb: 2025 overtakes 2024, passing under\n1 crossing, 1 left in the rose (*)\n"
     expect run_command("- --show chronicle", input: input) == CommandResult {
       stdout: story,
-      stderr: "leashes: left out 1 summary row, starting at line 4\n",
+      stderr: "leashes: left out 1 summary row, starting at line 4\n{kept_in_order}",
     }
 
     expect run_command("- --show chronicle", input: "{input}Apr,,1%,2\nTotal,,,\n")
       == CommandResult {
         stdout: story,
-        stderr: "leashes: left out 2 summary rows, starting at line 4\nleashes: left out 1 row with a missing value, starting at line 6\n",
+        stderr: "leashes: left out 2 summary rows, starting at line 4\nleashes: left out 1 row with a missing value, starting at line 6\n{kept_in_order}",
       }
   })
 }
@@ -143,7 +143,7 @@ test "falling dates aren't taken as newest first against an option" with scenari
 
 test "dates that leave no doubt get no warning" with scenarios {
   with_tool(() => {
-    dates = each("2024,2024,2025", "2025-03,2025-02,2025-01", "Mon,Tue,Wed", "999,1000,1001")
+    dates = each("2024,2024,2025", "2025-03,2025-02,2025-01", "999,1000,1001")
     expect chronicle_of(dates.split(',').map(date => "{date},1,2,3")).stderr == ""
   })
 }
@@ -735,8 +735,8 @@ test "--out replaces its own output, whatever words are in it" (words: Text) wit
   with_tool(() => {
     odd = "<svg </svg>\n{words.replace("\"", "")}"
     input = "Date,\"a{odd}\",b,c\nMon,1,2,3\n\"{odd}\",4,2,3"
-    expect run_command("- -o story", input: input) == CommandResult {}
-    expect run_command("- -o story --show chronicle", input: input) == CommandResult {}
+    expect run_command("- -o story --no-sort", input: input) == CommandResult {}
+    expect run_command("- -o story --no-sort --show chronicle", input: input) == CommandResult {}
     expect run_command("bills.csv -o story --show chronicle") == CommandResult {}
   })
 }

@@ -23,7 +23,11 @@ pub data Sheet {
 } where names.size == 3, rows.size >= 2, dates.size == rows.size, divisor.sign() > 0
 
 // Why the rows may not be in the order that they happened.
-pub type Doubt = reversed | sorted(line: Int, date: Text) | unsorted(line: Int, date: Text)
+pub type Doubt =
+  | reversed
+  | sorted(line: Int, date: Text)
+  | unsorted(line: Int, date: Text)
+  | no_iso_dates
 
 pub fn Doubt.message(self) -> Text {
   match self {
@@ -31,6 +35,7 @@ pub fn Doubt.message(self) -> Text {
       "the file was taken as newest first, equal dates included. If that's wrong, see --no-sort"
     :sorted(line, date) => "line {line}: \"{date}\" is out of order, so the rows were sorted by date. If that's wrong, see --newest-first and --no-sort"
     :unsorted(line, date) => "line {line}: \"{date}\" isn't an ISO date, so no rows were sorted"
+    :no_iso_dates => "no date is an ISO one, so the rows keep the file's order. If that's wrong, see --date-order and --newest-first"
   }
 }
 
@@ -405,14 +410,29 @@ fn Grid.numbers_in(
 
 fn Entry.time(self) -> Instant { @instant else panic("every date was read") }
 
+// Whether the dates never fall. It's none unless they're all whole numbers.
+fn counts_up(entries: [Entry]) -> Bool? {
+  var previous: Integer? = none, has_fallen = false
+  for entry in entries {
+    count = try Integer.parse_decimal(entry.date)
+    if previous is some(earlier) and count.compare(earlier) < 0 { has_fallen = true }
+    previous = count
+  }
+
+  not has_fallen
+}
+
 // Keeps the rows' order, or reverses it, if the dates plainly call for that. Anything else is a
 // guess, since dates can repeat, or go back with the clocks, so then it returns its doubt.
 fn sort_by_date(edit entries: List<Entry>, is_reversed_already: Bool) -> Doubt? {
   if entries.first_where(entry => entry.instant is none) is some(undated) {
     // In a count of steps, those with four digits only look like years.
-    is_count = entries.all(entry => entry.date.to_int() is not none)
-    if is_count or entries.all(entry => entry.instant is none) { return none }
-    return Doubt.unsorted(undated.line, undated.date)
+    count_rises = counts_up(entries)
+    if count_rises is none and entries.any(entry => entry.instant is not none) {
+      return Doubt.unsorted(undated.line, undated.date)
+    }
+
+    return if is_reversed_already or count_rises == true { none } else { Doubt.no_iso_dates }
   }
 
   steps = List.filled_by(entries.size - 1, at => at + 1)
@@ -500,7 +520,8 @@ pub fn read_sheet(text: Str, choice: Choice) -> Sheet {
 
   if entries.size < 2 { fail choice.shortage() }
   if choice.is_newest_first { entries.reverse() }
-  doubt = if choice.may_sort { sort_by_date(edit entries, choice.is_newest_first) } else { none }
+  may_sort = choice.may_sort and date_column is not none
+  doubt = if may_sort { sort_by_date(edit entries, choice.is_newest_first) } else { none }
   (steps, exponent) = steps_of(entries, choice)
   if steps.rows.size < 2 { fail choice.shortage() }
   Sheet {
