@@ -272,6 +272,22 @@ test "clock times under Time aren't taken for the dates under Day" with scenario
   })
 }
 
+test "it's seen that Year was taken for the dates, and --date overrules that" with scenarios {
+  with_tool(() => {
+    input = "Year,Month,Gas,Power,Water\n2024,2024-07,1,5,9\n2024,2024-08,6,5,9\n2025,2025-01,6,5,9\n2025,2025-02,7,5,9\n"
+    expect run_command("- --show chronicle --from 2024-07", input: input) == CommandResult {
+      stdout: "0 crossings, 0 left in the rose (*)\n",
+      stderr: "leashes: walking Gas, Power and Water, dated by Year\n",
+    }
+
+    expect run_command("- --show chronicle --from 2024-07 --date month", input: input)
+      == CommandResult {
+        stdout: "* 2024-08: Gas overtakes Power, passing over\n1 crossing, 1 left in the rose (*)\n",
+        stderr: "leashes: walking Gas, Power and Water, dated by Month\n",
+      }
+  })
+}
+
 test "0.45 isn't taken for a dive between 40% and 50%" with scenarios {
   with_tool(() => {
     input = "Month,Sofa,Garden,Pub\n2025-01,40%,30%,10%\n2025-02,0.45,30%,0\n2025-03,50%,30%,10%\n"
