@@ -288,6 +288,56 @@ test "it's seen that Year was taken for the dates, and --date overrules that" wi
   })
 }
 
+// Columns that may be taken for a dog or for the dates, or be passed over.
+table Extra | heading: Str | early: Str   | late: Str {
+  year      | "Year"       | "2024"       | "2025"
+  month     | "Month"      | "2024-07"    | "2025-08"
+  invoice   | "Invoice"    | "2025-001"   | "2025-040"
+  payee     | "Payee"      | "Al"         | "Bo"
+  dashes    | "Rent"       | "-"          | "-"
+  staff     | "Staff"      | "7"          | "0"
+  unnamed   | ""           | "2023-01-01" | "2023-01-02"
+}
+
+test "unless all four columns are named, one line names those that were walked" (
+  extras: List<(Extra, u8)>,
+  names_dogs: Bool,
+  names_dates: Bool,
+) with scenarios {
+  with_tool(() => {
+    var columns: List<(Str, Str, Str)> = [("a", "1", "6"), ("b", "2", "5"), ("c", "3", "4")]
+    for (extra, place) in extras {
+      if columns.any(column => column.0 == extra.heading) { continue }
+      columns.insert(Int(place) % (columns.size + 1), (extra.heading, extra.early, extra.late))
+    }
+
+    if names_dates { columns.push(("When", "soon", "later")) }
+    input = [
+      columns.map(column => copy column.0).join(","),
+      columns.map(column => copy column.1).join(","),
+      columns.map(column => copy column.2).join(","),
+    ].join("\n")
+    options =
+      "{if names_dogs { " C a B" } else { "" }}{if names_dates { " --date when" } else { "" }}"
+    told = run_command("-{options} --no-sort", input: input)
+
+    // The inscription shows what was really walked, and each column begins differently.
+    inscription =
+      told.stdout.split_in(ascii_set("<>")).first_where(text => text.contains(", from "))
+    (dogs, some(span)) =
+      (inscription else "").cut_text(", from ") else panic("there's an inscription")
+    [first, second, third] = dogs.split_text(" · ").list() else panic("there are three dogs")
+    dating = match columns.find_where(column => span == "{column.1} to {column.2}") {
+      none => "in numbered rows"
+      some(at) if columns[at].0 == "" => "dated by column {at + 1}"
+      some(at) => "dated by {columns[at].0}"
+    }
+
+    line = "leashes: walking {first}, {second} and {third}, {dating}\n"
+    expect told.stderr == if names_dogs and names_dates { "" } else { line }
+  })
+}
+
 test "0.45 isn't taken for a dive between 40% and 50%" with scenarios {
   with_tool(() => {
     input = "Month,Sofa,Garden,Pub\n2025-01,40%,30%,10%\n2025-02,0.45,30%,0\n2025-03,50%,30%,10%\n"
