@@ -34,9 +34,7 @@ None.
 - A file is read as if its summary rows (see README.md) weren't there, even with `--no-sort`. They may
   have any number of cells, and have no say in the columns, the decimal mark, the order or the row
   numbers. Standard error counts them, on a line of their own.
-- Without `--date`, the dates come from a column named like a time (Date, Year, Month and so on), or
-  else from one in which most rows have their own ISO date, or else from the first column of text, or
-  else they are row numbers. Numbers under any such name but Date or Year give way to the ISO column.
+- The line that names the columns comes before any warning. A file that's refused gets none.
 - A Time column with no ISO date gives way to a Day column in which most filled cells are ISO dates,
   even repeated ones. A bare 2300 doesn't count as a date there. The times aren't used for sorting.
   Under any name but Day, such as Billed, the dates need `--date` to win over Time.

@@ -12,7 +12,34 @@ Turns three columns of a CSV into a cathedral window of braided dog leashes, as 
     ./leashes ledger.csv --by quarter --take sum --date-order dmy -o window.svg
     ./leashes bills.csv Rent Gas Electricity --scale log -o window.svg
 
-If you name no columns, it takes the first three that hold numbers. `--help` has the other options.
+`--help` has the other options.
+
+## Which columns are walked
+Unless you name three columns and `--date`, it guesses the rest, and says on standard error what it walked:
+
+    leashes: walking Gas, Power and Water, dated by Year
+
+That ends `in numbered rows` if there are no dates. A dates' column with no name goes by its place, as in
+`column 1`. The sample gets no such line.
+- **The dates** come from a column named Date, Time, Timestamp, Year, Quarter, Month, Week, Day, Period, Step
+  or T, in any case, and earlier in this list wins. Failing that, they come from the first column in which
+  most rows have an ISO date of their own that isn't just digits, or else from the first column of text.
+  Numbers under any of those names but Date or Year give way to such an ISO column, and a Time with no dates
+  gives way to a Day that has them.
+- **The dogs** are the first three other columns in which most filled cells are numbers. A column with no
+  name, or with one from that list, is passed over.
+
+**The guesses can be wrong,** so read that line.
+- Year wins over a Month of 2024-08, and then `--from 2024-07` drops all of 2024.
+- Invoice numbers such as 2025-040 are ISO dates (the year's 40th day), and win if they come first.
+- If a column such as Posted repeats its dates, the payees before it can be taken instead.
+- A column that's half dashes, or more, is passed over for the next.
+- Any column of numbers can become a dog, even a customer's number, or dates like 20250101 under Billed.
+
+**To overrule them,** name the three dogs after the file, and the dates with `--date`. Either works alone.
+A `-` in a chosen column is refused, so write 0 or leave the cell blank.
+
+    ./leashes bills.csv Gas Power Water --date Month -o window.svg
 
 ## Periods, spans and dates
 - **`--by day|week|month|quarter|year`** makes one step of each period, in calendar order, dated like

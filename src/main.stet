@@ -143,6 +143,7 @@ fn load_sheet(text: Str, options: Options) -> Sheet {
   }
 
   sheet = read_sheet(text, choice) catch problem { fail Failure { message: problem.message() } }
+  if options.file is not none and choice.leaves_a_guess() { say(sheet.describe_columns()) }
   if sheet.summary_lines.first() is some(line) {
     count = sheet.summary_lines.size.with_noun("summary row", "summary rows")
     say("left out {count}, starting at line {line}")

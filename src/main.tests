@@ -24,15 +24,22 @@ const bills_chronicle = """
 
   """
 
+fn walking(dogs: Str, dates: Str) -> Text { "leashes: walking {dogs}, dated by {dates}\n" }
+
+const walking_bills = walking("Gas, Power and Water", "Month")
+const walking_by_date = walking("Gas, Power and Water", "Date")
+const walking_rent = walking("Rent, Gas and Electricity", "Month")
+
 fn with_tool(scene: fn()) {
   scenarios.run(main, autostart: false, files: [("bills.csv", bills)], scene)
 }
 
 test "the chronicle lists each crossing, and stars those that last" with scenarios {
   with_tool(() => {
-    expect run_command("bills.csv --show chronicle") == CommandResult { stdout: bills_chronicle }
+    expect run_command("bills.csv --show chronicle")
+      == CommandResult { stdout: bills_chronicle, stderr: walking_bills }
     expect run_command("- water gas power --show chronicle", input: bills)
-      == CommandResult { stdout: bills_chronicle }
+      == CommandResult { stdout: bills_chronicle, stderr: walking("Water, Gas and Power", "Month") }
   })
 }
 
@@ -47,7 +54,7 @@ test "rows that are left out are reported" with scenarios {
   with_tool(() => {
     expect run_command("- --show chronicle", input: "a,b,c\n1,2,3\n1,,3\n1,2,3") == CommandResult {
       stdout: "0 crossings, 0 left in the rose (*)\n",
-      stderr: "leashes: left out 1 row with a missing value, starting at line 3\n",
+      stderr: "leashes: walking a, b and c, in numbered rows\nleashes: left out 1 row with a missing value, starting at line 3\n",
     }
   })
 }
@@ -63,13 +70,13 @@ test "a Total row isn't walked as a date" with scenarios {
     expect run_command(each("- --show chronicle", "- --show chronicle --no-sort"), input: input)
       == CommandResult {
         stdout: story,
-        stderr: "leashes: left out 1 summary row, starting at line 6\n",
+        stderr: "{walking_bills}leashes: left out 1 summary row, starting at line 6\n",
       }
 
     newest_first = "Month,Gas,Power,Water\n{falling_gas.reversed().join("\n")}\nTotal,280,246,126\nAVERAGE:,70,61.5,#DIV/0!\n"
     expect run_command("- --show chronicle", input: newest_first) == CommandResult {
       stdout: story,
-      stderr: "leashes: left out 2 summary rows, starting at line 6\n",
+      stderr: "{walking_bills}leashes: left out 2 summary rows, starting at line 6\n",
     }
   })
 }
@@ -78,15 +85,16 @@ test "summary rows are reported apart from missing values" with scenarios {
   with_tool(() => {
     input = ",2023,2024,2025\nJan,$90,60%,20\nFeb,50,0,31\nSubtotal,140,60%,51\nMar,55,5%,32\n"
     story = "* Feb: 2025 overtakes 2024, passing under\n1 crossing, 1 left in the rose (*)\n"
+    walking_years = walking("2023, 2024 and 2025", "column 1")
     expect run_command("- --show chronicle", input: input) == CommandResult {
       stdout: story,
-      stderr: "leashes: left out 1 summary row, starting at line 4\n{kept_in_order}",
+      stderr: "{walking_years}leashes: left out 1 summary row, starting at line 4\n{kept_in_order}",
     }
 
     expect run_command("- --show chronicle", input: "{input}Apr,,1%,2\nTotal,,,\n")
       == CommandResult {
         stdout: story,
-        stderr: "leashes: left out 2 summary rows, starting at line 4\nleashes: left out 1 row with a missing value, starting at line 6\n{kept_in_order}",
+        stderr: "{walking_years}leashes: left out 2 summary rows, starting at line 4\nleashes: left out 1 row with a missing value, starting at line 6\n{kept_in_order}",
       }
   })
 }
@@ -124,7 +132,7 @@ test "a newest-first file with two rows a day gets only its own crossings" with 
         2 crossings, 2 left in the rose (*)
 
         """,
-      stderr: taken_as_newest_first,
+      stderr: walking_by_date + taken_as_newest_first,
     }
   })
 }
@@ -155,7 +163,7 @@ test "a bank's export isn't walked backward without a word" with scenarios {
     input = "Date,Gas,Power,Water\n02/01/2025,6,5,9\n01/01/2025,1,5,9\n"
     expect run_command("- --show chronicle", input: input) == CommandResult {
       stdout: "* 01/01/2025: Power overtakes Gas, passing under\n1 crossing, 1 left in the rose (*)\n",
-      stderr: kept_in_order,
+      stderr: walking_by_date + kept_in_order,
     }
 
     for advice in ["--newest-first", "--date-order dmy"] {
@@ -186,8 +194,12 @@ fn log_of(readings: [(Tick, u8)]) -> List<Text> {
   lines
 }
 
+// It names every column, so standard error has only the warnings.
 fn chronicle_of(lines: [Text], options: Str = "") -> CommandResult {
-  run_command("- --show chronicle{options}", input: "Date,a,b,c\n{lines.join("\n")}")
+  run_command(
+    "- a b c --date Date --show chronicle{options}",
+    input: "Date,a,b,c\n{lines.join("\n")}",
+  )
 }
 
 test "a log is told in the order that it was taken, or else with a warning" (
@@ -268,6 +280,7 @@ test "clock times under Time aren't taken for the dates under Day" with scenario
     input = "Day,Time,Gas,Power,Water\n2025-01-03,08:00,1,5,9\n2025-01-02,08:00,6,5,9\n2025-01-01,08:00,7,5,9\n"
     expect run_command("- --show chronicle", input: input) == CommandResult {
       stdout: "* 2025-01-03: Power overtakes Gas, passing under\n1 crossing, 1 left in the rose (*)\n",
+      stderr: walking("Gas, Power and Water", "Day"),
     }
   })
 }
@@ -386,6 +399,7 @@ test "--from and --to include all of their months" with scenarios {
           2 crossings, 2 left in the rose (*)
 
           """,
+        stderr: walking_by_date,
       }
   })
 }
@@ -402,7 +416,7 @@ test "either end of a span works alone, and gives the window of just those rows"
     )
     by_hand = "{lines[0]}\n{lines[from..to + 1].join("\n")}"
     expect run_command("bills.csv {span}")
-      == CommandResult { stdout: run_command("-", input: by_hand).stdout }
+      == CommandResult { stdout: run_command("-", input: by_hand).stdout, stderr: walking_bills }
   })
 }
 
@@ -441,6 +455,7 @@ test "means are compared exactly, each from its own column's cells" with scenari
     input = "Date,Gas,Power,Water\n2025-01-10,0.1,0.3,9\n2025-02-01,0.1,0.15,9\n2025-02-28,0.2,0.15,9\n2025-03-10,0.1,0.3,9\n2025-04-01,1,1.33333333333333333333,9\n2025-04-02,1,,9\n2025-04-03,2,NA,9\n"
     expect run_command("- --show chronicle --by month", input: input) == CommandResult {
       stdout: "* 2025-04: Gas overtakes Power, passing over\n1 crossing, 1 left in the rose (*)\n",
+      stderr: walking_by_date,
     }
   })
 }
@@ -455,7 +470,7 @@ test "a ledger with one bill to a row is summed, without the months that lack on
     )
       == CommandResult {
         stdout: "* 2025-03: Power overtakes Gas, passing under\n1 crossing, 1 left in the rose (*)\n",
-        stderr: "leashes: left out 1 summary row, starting at line 12\nleashes: left out {count} with a missing value, starting at 2025-02\n",
+        stderr: "{walking_by_date}leashes: left out 1 summary row, starting at line 12\nleashes: left out {count} with a missing value, starting at 2025-02\n",
       }
   })
 }
@@ -471,6 +486,7 @@ test "the last of a week goes by the rows' order, and its days by what's written
         3 crossings, 3 left in the rose (*)
 
         """,
+      stderr: walking_by_date,
     }
   })
 }
@@ -484,6 +500,7 @@ test "a month that's only partly in the span isn't gathered" with scenarios {
     )
       == CommandResult {
         stdout: "* 2025-Q2: Gas overtakes Power, passing over\n1 crossing, 1 left in the rose (*)\n",
+        stderr: walking_bills,
       }
   })
 }
@@ -570,11 +587,13 @@ test "--scale chooses the scale, and --out replaces either window with the other
   with_tool(() => {
     write_file("rent.csv", rent)
     for _ in 0..2 {
-      expect run_command("rent.csv --scale log -o rent.svg") == CommandResult {}
+      expect run_command("rent.csv --scale log -o rent.svg")
+        == CommandResult { stderr: walking_rent }
       expect marks_in(read_file("rent.svg") else "") == "20 50 100 200 500 1,000 2,000"
       expect (read_file("rent.svg") else "").contains("on a logarithmic scale")
 
-      expect run_command("rent.csv --scale linear -o rent.svg") == CommandResult {}
+      expect run_command("rent.csv --scale linear -o rent.svg")
+        == CommandResult { stderr: walking_rent }
       expect marks_in(read_file("rent.svg") else "") == "0 200 400 600 800 1,000 1,200 1,400"
       expect read_file("rent.svg") == run_command("rent.csv").stdout
     }
@@ -584,11 +603,13 @@ test "--scale chooses the scale, and --out replaces either window with the other
 test "a logarithmic scale fits values that are all the same, or far apart" with scenarios {
   with_tool(() => {
     flat = "Month,Rent,Gas,Electricity\n2025-01,50,50,50\n2025-02,50,50,50\n"
-    expect run_command("- --scale log -o flat.svg", input: flat) == CommandResult {}
+    expect run_command("- --scale log -o flat.svg", input: flat)
+      == CommandResult { stderr: walking_rent }
     expect marks_in(read_file("flat.svg") else "") == "20 50 100"
 
     wide = "Year,Mites,Ants,Whales\n2024,3e18,0.004,7\n2025,9e17,2e16,6\n"
-    expect run_command("- --scale log -o wide.svg", input: wide) == CommandResult {}
+    expect run_command("- --scale log -o wide.svg", input: wide)
+      == CommandResult { stderr: walking("Mites, Ants and Whales", "Year") }
     expect marks_in(read_file("wide.svg") else "") == "1 1,000 1,000,000 1e9 1e12 1e15 1e18"
   })
 }
@@ -597,12 +618,14 @@ test "the chronicle goes by amounts, even with --scale log" with scenarios {
   with_tool(() => {
     expect run_command("- --scale log --show chronicle", input: rent) == CommandResult {
       stdout: "  2025-03: Electricity overtakes Gas, passing under\n  2025-05: Gas overtakes Electricity, passing over\n2 crossings, 0 left in the rose (*)\n",
+      stderr: walking_rent,
     }
 
     // Gas grows twentyfold, but by less than Electricity falls.
     leap = "Month,Rent,Gas,Electricity\n2025-01,1150,2,100\n2025-02,1150,40,30\n"
     expect run_command("- --scale log --show chronicle", input: leap) == CommandResult {
       stdout: "* 2025-02: Gas overtakes Electricity, passing under\n1 crossing, 1 left in the rose (*)\n",
+      stderr: walking_rent,
     }
 
     expect run_command(
@@ -611,6 +634,7 @@ test "the chronicle goes by amounts, even with --scale log" with scenarios {
     )
       == CommandResult {
         stdout: "* 2025-02: Gas overtakes Electricity, passing over\n1 crossing, 1 left in the rose (*)\n",
+        stderr: walking("Rent, Gas and Electricity", "Date"),
       }
   })
 }
@@ -620,7 +644,7 @@ test "a value of zero or less gets the linear window, and a warning" with scenar
     input = rent.replace(",24,", each(",0,", ",-24,", ",(0.01),")).replace(",64", ",0")
     expect run_command("- --scale log", input: input) == CommandResult {
       stdout: run_command("-", input: input).stdout,
-      stderr: "leashes: 2025-04: Gas is zero or less, which a logarithmic scale can't show, so the scale is linear\n",
+      stderr: "{walking_rent}leashes: 2025-04: Gas is zero or less, which a logarithmic scale can't show, so the scale is linear\n",
     }
 
     expect run_command("- --scale log --show chronicle", input: input)
@@ -682,7 +706,8 @@ test "bad input exits with 1, and a bad command line with 2" with scenarios {
 
 test "--out saves, but never over the CSV" with scenarios {
   with_tool(() => {
-    expect run_command("bills.csv -o story --show chronicle") == CommandResult {}
+    expect run_command("bills.csv -o story --show chronicle")
+      == CommandResult { stderr: walking_bills }
     expect read_file("story") == bills_chronicle
     expect run_command("bills.csv -o ./bills.csv")
       == CommandResult { exit_code: 1, stderr: "leashes: --out would overwrite the CSV\n" }
@@ -690,20 +715,21 @@ test "--out saves, but never over the CSV" with scenarios {
   })
 }
 
-fn refusal_of(out: Str) -> CommandResult {
+// `notice` is what was said of the input first.
+fn refusal_of(out: Str, notice: Str) -> CommandResult {
   CommandResult {
     exit_code: 1,
-    stderr: "leashes: --out won't replace \"{out}\", which isn't a window or a chronicle. Choose another name\n",
+    stderr: "{notice}leashes: --out won't replace \"{out}\", which isn't a window or a chronicle. Choose another name\n",
   }
 }
 
 test "--out spares a CSV that isn't being read" with scenarios {
   with_tool(() => {
     write_file("other.csv", bills)
-    outcome =
-      run_command(each("-o bills.csv", "other.csv -o bills.csv", "--show sample -o bills.csv"))
+    (source, notice) = each(("--seed 0", ""), ("other.csv", walking_bills), ("--show sample", ""))
+    outcome = run_command("{source} -o bills.csv")
     expect read_file("bills.csv") == bills
-    expect outcome == refusal_of("bills.csv")
+    expect outcome == refusal_of("bills.csv", notice)
   })
 }
 
@@ -723,17 +749,19 @@ test "--out spares a CSV that may feed a pipe, and replaces an earlier output" w
       "{run_command("bills.csv").stdout}Frame this one\n",
     )
     write_file("source", source)
-    expect run_command("- -o source", input: bills) == refusal_of("source")
+    expect run_command("- -o source", input: bills) == refusal_of("source", walking_bills)
     expect read_file("source") == source
 
     (window, chronicle) = (run_command("bills.csv").stdout, run_command("--show chronicle").stdout)
     for earlier in ["", window, chronicle, "0 crossings, 0 left in the rose (*)\n"] {
       write_file("story", earlier)
-      expect run_command("- -o story --show chronicle", input: bills) == CommandResult {}
+      expect run_command("- -o story --show chronicle", input: bills)
+        == CommandResult { stderr: walking_bills }
       expect read_file("story") == bills_chronicle
     }
 
-    expect run_command("- -o new --show chronicle", input: bills) == CommandResult {}
+    expect run_command("- -o new --show chronicle", input: bills)
+      == CommandResult { stderr: walking_bills }
     expect read_file("new") == bills_chronicle
   })
 }
@@ -757,11 +785,11 @@ test "a run that reads a pipe destroys no file that it couldn't have made" (
 // A file can hold several of these, after a shell's >> or an editor has been at it.
 type Piece = line(List<u8>) | csv | bullet | drawing | window | chronicle | no_crossings
 
-table Source | arguments: Str {
-  none_given | "--show chronicle"
-  sample     | "--show sample"
-  named      | "bills.csv --show chronicle"
-  piped      | "- --show chronicle"
+table Source | arguments: Str               | notice: Str {
+  none_given | "--show chronicle"           | ""
+  sample     | "--show sample"              | ""
+  named      | "bills.csv --show chronicle" | walking_bills
+  piped      | "- --show chronicle"         | walking_bills
 }
 
 test "whatever the input, --out replaces a file just if it's empty or is one earlier output" (
@@ -788,11 +816,11 @@ test "whatever the input, --out replaces a file just if it's empty or is one ear
     write_file("target", contents)
     outcome = run_command("{source.arguments} -o target", input: bills)
     if ["", window, bills_chronicle, no_crossings].any(output => output.bytes == contents) {
-      expect outcome == CommandResult {}
+      expect outcome == CommandResult { stderr: source.notice }
       expect read_file("target") == run_command(source.arguments, input: bills).stdout
     } else {
       expect read_file_bytes("target") == contents
-      expect outcome == refusal_of("target")
+      expect outcome == refusal_of("target", source.notice)
     }
   })
 }
@@ -801,9 +829,15 @@ test "--out replaces its own output, whatever words are in it" (words: Text) wit
   with_tool(() => {
     odd = "<svg </svg>\n{words.replace("\"", "")}"
     input = "Date,\"a{odd}\",b,c\nMon,1,2,3\n\"{odd}\",4,2,3"
-    expect run_command("- -o story --no-sort", input: input) == CommandResult {}
-    expect run_command("- -o story --no-sort --show chronicle", input: input) == CommandResult {}
-    expect run_command("bills.csv -o story --show chronicle") == CommandResult {}
+    for product in ["window", "chronicle"] {
+      saved = run_command("- -o story --no-sort --show {product}", input: input)
+      expect saved.exit_code == 0 and saved.stdout == "" and saved.stderr.lines().size == 1
+      expect saved.stderr.starts_with("leashes: walking a<svg </svg>")
+        and saved.stderr.ends_with(", b and c, dated by Date\n")
+    }
+
+    expect run_command("bills.csv -o story --show chronicle")
+      == CommandResult { stderr: walking_bills }
   })
 }
 
@@ -819,7 +853,7 @@ test "--out replaces a window from before there was a key" with scenarios {
 
         """,
     )
-    expect run_command("bills.csv -o story") == CommandResult {}
+    expect run_command("bills.csv -o story") == CommandResult { stderr: walking_bills }
     expect read_file("story") == run_command("bills.csv").stdout
   })
 }
@@ -847,8 +881,10 @@ test "a run that fails leaves --out as it was" with scenarios {
     }
 
     expect read_file("story") == bills_chronicle
-    expect run_command("bills.csv -o lost/story")
-      == CommandResult { exit_code: 1, stderr: "leashes: \"lost/story\": no such file or folder\n" }
+    expect run_command("bills.csv -o lost/story") == CommandResult {
+      exit_code: 1,
+      stderr: "{walking_bills}leashes: \"lost/story\": no such file or folder\n",
+    }
   })
 }
 
@@ -856,7 +892,8 @@ test "without a file, the seed's sample is used, and it can be shown" with scena
   with_tool(() => {
     sample = run_command("--seed 7 --show sample").stdout
     expect sample.starts_with("Month,Sofa,Garden,Pub\n2022-01,")
-    expect run_command("--seed 7") == run_command("- --seed 7", input: sample)
+    window = run_command("- --seed 7", input: sample).stdout
+    expect run_command("--seed 7") == CommandResult { stdout: window }
     expect run_command("bills.csv --show sample").exit_code == 2
   })
 }

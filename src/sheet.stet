@@ -14,6 +14,7 @@ pub data Sheet {
   dates: List<Text>,
   rows: List<Values>,
   exponent: Int,
+  dated_by: Text? = none,  // What to call the dates' column, unless the rows are only numbered.
   divisor: Integer = Integer.from_int(1),
   incomplete_lines: List<Int>,          // These were left out.
   summary_lines: List<Int> = [],        // So were these.
@@ -41,6 +42,11 @@ pub fn Doubt.message(self) -> Text {
 
 pub fn Sheet.name(self, dog: Dog) -> Str { @names[Int(dog)] }
 
+pub fn Sheet.describe_columns(self) -> Text {
+  dating = if @dated_by is some(column) { "dated by {column}" } else { "in numbered rows" }
+  "walking {@name(:first)}, {@name(:second)} and {@name(:third)}, {dating}"
+}
+
 // It's rounded to a whole 10 ^ `exponent`, so it's only for writing. Compare and draw the rows.
 pub fn Sheet.value(self, row: Int, dog: Dog) -> Number {
   digits = @rows[row].of(dog).div_rounded(@divisor, :half_up) else panic("the divisor is positive")
@@ -58,6 +64,8 @@ pub data Choice {
   span: Days? = none,
   gathering: Gathering? = none,
 } where columns.size == 0 or columns.size == 3
+
+pub fn Choice.leaves_a_guess(self) -> Bool { @columns.is_empty() or @date is none }
 
 fn Choice.needs_dates(self) -> Bool {
   @order is not none or @span is not none or @gathering is not none
@@ -223,6 +231,10 @@ fn Grid.column_called(self, name: Str) -> Int {
   @header.find_where(heading => heading == name)
     else @header.find_where(heading => unicode.equals_no_case(heading, name))
     else fail Problem.no_such_column(name, @header)
+}
+
+fn Grid.name_or_place(self, column: Int) -> Text {
+  if @header[column].is_empty() { "column {column + 1}" } else { @header[column] }
 }
 
 const time_headings: [Str; 11] = [
@@ -529,6 +541,7 @@ pub fn read_sheet(text: Str, choice: Choice) -> Sheet {
     dates: steps.dates,
     rows: steps.rows,
     exponent,
+    dated_by: date_column.map(column => grid.name_or_place(column)),
     divisor: steps.divisor,
     incomplete_lines,
     summary_lines,

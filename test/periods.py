@@ -22,7 +22,7 @@ ORDERS = {"dmy": "{0.day}/{0.month}/{0.year}", "mdy": "{0:%m-%d-%Y}", "ymd": "{0
 
 
 def run(arguments, csv):
-    command = [os.environ["PROGRAM"], "-", "a", "b", "c", *arguments]
+    command = [os.environ["PROGRAM"], "-", "a", "b", "c", "--date", "Date", *arguments]
     return subprocess.run(command, input=csv, capture_output=True, encoding="utf-8")
 
 

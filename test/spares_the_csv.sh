@@ -4,6 +4,7 @@ set -eu
 
 # It starts with a blank line, so that it still has its names once a line has been read.
 { echo; "$PROGRAM" --show sample; } > original.csv
+walking='leashes: walking Gas, Electricity and Water, dated by Month'
 
 refuses() {
   rm -f bills.csv soft.csv hard.csv
@@ -12,7 +13,7 @@ refuses() {
   ln bills.csv hard.csv
   status=0
   sh -c "$1" 2> message || status=$?
-  if [ $status != 1 ] || [ "$(cat message)" != "leashes: $message" ] ||
+  if [ $status != 1 ] || [ "$(cat message)" != "$message" ] ||
     ! cmp -s bills.csv original.csv; then
     echo "$1: exited with $status, and said: $(cat message)"
     exit 1
@@ -20,15 +21,18 @@ refuses() {
 }
 
 for out in bills.csv soft.csv hard.csv; do
-  message='--out would overwrite the CSV'
+  message='leashes: --out would overwrite the CSV'
   refuses '"$PROGRAM" bills.csv -o '$out
   refuses '"$PROGRAM" soft.csv -o '$out
   refuses '"$PROGRAM" - -o '$out' < bills.csv'
   refuses '"$PROGRAM" /dev/stdin -o '$out' < bills.csv'
 
-  message="--out won't replace \"$out\", which isn't a window or a chronicle. Choose another name"
+  message="leashes: --out won't replace \"$out\", which isn't a window or a chronicle. Choose another name"
   refuses '"$PROGRAM" -o '$out
   refuses '"$PROGRAM" --show sample -o '$out
+
+  message="$walking
+$message"
   refuses '"$PROGRAM" original.csv -o '$out
   refuses '"$PROGRAM" - -o '$out' < original.csv'
   refuses 'cat bills.csv | "$PROGRAM" - -o '$out
@@ -55,6 +59,6 @@ done
 # A stream that the shell has pointed at a file adds to it.
 for stream in /dev/stdout /dev/fd/1 /dev/stderr /dev/fd/2; do
   cp original.csv log
-  "$PROGRAM" bills.csv -o $stream >> log 2>&1
+  "$PROGRAM" bills.csv Gas Electricity Water --date Month -o $stream >> log 2>&1
   cat original.csv window.svg | cmp - log
 done
