@@ -361,6 +361,45 @@ test "0.45 isn't taken for a dive between 40% and 50%" with scenarios {
   })
 }
 
+test "a spreadsheet's accounting format is read, so Shop isn't passed over" with scenarios {
+  with_tool(() => {
+    input = "Month,Shop,Cafe,Web,Staff\n2025-01,$(20.00),$5.00,$9.00,2\n2025-02,$(10.00),$5.00,$9.00,2\n2025-03,$30.00,$5.00,$9.00,2\n"
+    expect run_command("- --show chronicle", input: input) == CommandResult {
+      stdout: """
+        * 2025-03: Shop overtakes Cafe, passing over
+        * 2025-03: Shop overtakes Web, passing over
+        2 crossings, 2 left in the rose (*)
+
+        """,
+      stderr: walking("Shop, Cafe and Web", "Month"),
+    }
+  })
+}
+
+test "a sign may stand on either side of the brackets, but not with a minus" with scenarios {
+  with_tool(() => {
+    input = "Month,Gas,Power,Water\n2025-01, $ 90.00 ,60.00 €,30%\n2025-02, $ (70.00),60.00 €,30%\n2025-03, $ (70.00),(65.00) €,30%\n2025-04, $ (70.00),(65.00) €,(80)%\n"
+    expect run_command("- --show chronicle", input: input) == CommandResult {
+      stdout: """
+        * 2025-02: Power overtakes Gas, passing under
+        * 2025-02: Water overtakes Gas, passing under
+        * 2025-03: Water overtakes Power, passing under
+        * 2025-04: Power overtakes Water, passing under
+        * 2025-04: Gas overtakes Water, passing under
+        5 crossings, 5 left in the rose (*)
+
+        """,
+      stderr: walking_bills,
+    }
+
+    twice_negative = "Month,Gas,Power,Water\n2025-01,$90.00,$60.00,$30.00\n2025-02,-$(20.00),$61.00,$31.00\n2025-03,$70.00,$62.00,$32.00\n"
+    expect run_command("- --show chronicle", input: twice_negative) == CommandResult {
+      exit_code: 1,
+      stderr: "leashes: line 3: \"-$(20.00)\" under Gas isn't a number\n",
+    }
+  })
+}
+
 test "a file with no names doesn't lose its first row to them" with scenarios {
   with_tool(() => {
     input = "2025-01,90,60,30\n2025-02,50,61,31\n2025-03,70,62,32\n"
