@@ -29,6 +29,60 @@ test "what could be misread is refused" {
   expect reading("1.5", :comma) == "refused"
 }
 
+// What can be put around an amount.
+table Sign       | before: Str | after: Str {
+  dollar         | "$"         | ""
+  spaced_dollar  | "$ "        | ""
+  pound          | "£"         | ""
+  rupee          | "₹ "        | ""
+  euro           | ""          | "€"
+  spaced_euro    | ""          | " €"
+  yen            | ""          | "¥"
+  percent        | ""          | "%"
+  spaced_percent | ""          | " %"
+}
+
+fn Sign.around(self, text: Str) -> Text { "{@before}{text}{@after}" }
+
+// Together they make amounts in each notation, and many things that aren't amounts.
+table Piece | written: Str {
+  digit     | "2"
+  thousands | "500"
+  point     | "."
+  comma     | ","
+  exponent  | "e"
+  minus     | "-"
+  open      | "("
+  close     | ")"
+}
+
+test "moving a sign out of the brackets never changes a value, or a refusal" (
+  pieces: [Piece?; 5],
+  sign: Sign,
+  mark: DecimalMark,
+) {
+  amount = pieces.filter_map(piece => piece).map(piece => copy piece.written).join("")
+  expect read_number(sign.around("({amount})"), mark)
+    == read_number("({sign.around(amount)})", mark)
+}
+
+test "brackets make an amount negative, and allow one sign and no minus" {
+  (sign, other, minus) = (each(Sign.all), each(Sign.all), each("-", "−", "+"))
+  expect reading(sign.around("(20.00)")) == "−20"
+  expect reading(sign.around("(1.234,5)"), :comma) == "−1,234.5"
+  for text in [
+    sign.around("({other.around("20")})"),
+    sign.around(other.around("(20)")),
+    sign.around("({minus}20)"),
+    sign.around("{minus}(20)"),
+    minus + sign.around("(20)"),
+    sign.around(minus),
+    sign.around("({minus})"),
+  ] {
+    expect reading(text) == "refused"
+  }
+}
+
 type Exponent = Int where -30 <= it <= 30
 
 test "a label reads back as the same number" (digits: Int, exponent: Exponent) {

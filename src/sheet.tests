@@ -133,7 +133,16 @@ test "damage never makes the reader panic" (position: u8, replacement: Text) {
 
 // An amount in hundredths, and one of the ways in which people write it.
 data Amount { cents: i32, notation: Notation }
-type Notation = plain | signed | grouped | sign_first | sign_last | accounts | scientific
+
+type Notation =
+  | plain
+  | signed
+  | grouped
+  | sign_first
+  | sign_last
+  | accounts
+  | sign_outside
+  | scientific
 
 // A column keeps to one of these.
 table Sign | written: Str {
@@ -158,6 +167,11 @@ fn Amount.written(self, mark: DecimalMark, sign: Sign) -> Text {
     :sign_first => "{minus}{before}{grouped}{after}"
     :sign_last => "{minus}{grouped} {sign.written}"
     :accounts => if @cents < 0 { "({before}{grouped}{after})" } else { "{before}{grouped}{after}" }
+    :sign_outside => if @cents < 0 {
+      "{before}({grouped}){after}"
+    } else {
+      "{before}{grouped}{after}"
+    }
     :scientific => "{minus}{size}{point}0E-2{after}"
   }
 }
@@ -495,6 +509,8 @@ table Price   | written: Str | sign: Str {
   no_percent  | "0 %"        | "%"
   dollars     | "-$5"        | "$"
   dollar_debt | "($5)"       | "$"
+  pound_debt  | "£ (5)"      | "£"
+  fall        | "(5)%"       | "%"
   no_pounds   | "£0"         | "£"
   euros       | "5 €"        | "€"
   yen         | "¥-5"        | "¥"
