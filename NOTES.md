@@ -17,10 +17,13 @@ None.
 10. With `--by`, every filled cell in the span belongs to exactly one period, and no cell outside it does.
 11. Rounding never makes or hides a crossing, or changes who is on top.
 12. The chronicle and the rose are the same on either scale.
+13. Moving a sign from inside the brackets to outside never changes a value.
 
 ## Other rules
 - Numbers are compared exactly, as written. They may have a currency or percent sign, thousands in
   threes, an accountant's brackets, or an exponent up to ±324.
+- The sign may be inside the brackets or outside, with or without a space, so `($20)`, `$ (20)`, `(20) €` and
+  `(20)%` are each −20. Brackets with a minus, two signs, and a lone `-` or `$ -` aren't numbers.
 - A chosen column is refused if it holds two different signs (of currency or percent), or a percent
   sign and a bare number other than zero, even in a row with a missing value. The message gives the
   first cell that clashes with one above it. Different columns may have different signs, and are

@@ -86,10 +86,12 @@ fn Number.negated_if(self, is_negative: Bool) -> Number {
   if is_negative { Number { ..self, digits: @digits.neg() } } else { self }
 }
 
-// Accepts a sign or an accountant's brackets, a currency or percent sign, thousands and an
-// exponent.
+fn inside_brackets(text: Str) -> Str? { text.strip_prefix("(")?.strip_suffix(")") }
+
+// Accepts a sign or an accountant's brackets, a currency or percent sign on either side of those,
+// thousands and an exponent.
 pub fn read_number(text: Str, mark: DecimalMark) -> Number? {
-  if text.strip_prefix("(")?.strip_suffix(")") is some(owed) {
+  if inside_brackets(text) is some(owed) {
     return (try read_unsigned(without_unit(owed), mark)).negated_if(true)
   }
 
@@ -98,6 +100,10 @@ pub fn read_number(text: Str, mark: DecimalMark) -> Number? {
   }
 
   bare = without_unit(text)
+  if inside_brackets(bare) is some(owed) {
+    return (try read_unsigned(owed.trim(), mark)).negated_if(true)
+  }
+
   (is_negative, rest) = split_sign(bare) else (false, bare)
   (try read_unsigned(rest, mark)).negated_if(is_negative)
 }
