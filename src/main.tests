@@ -400,6 +400,53 @@ test "a sign may stand on either side of the brackets, but not with a minus" wit
   })
 }
 
+test "commas in the names don't get a semicolon or tab file refused" with scenarios {
+  with_tool(() => {
+    names = each(
+      "Month;Gas, kWh;Power, kWh;Water, cold, m3",
+      `"Month";"Gas, kWh";"Power, kWh";"Water, cold, m3"`,
+      `Month;"Gas, kWh";"Power, kWh";"Water, cold, m3"`,
+    )
+    meters = "{names}\n2025-01;1,5;2,5;3,5\n2025-02;4,5;2,5;3,5\n"
+    expect run_command("- --show chronicle", input: meters) == CommandResult {
+      stdout: """
+        * 2025-02: Gas, kWh overtakes Power, kWh, passing over
+        * 2025-02: Gas, kWh overtakes Water, cold, m3, passing over
+        2 crossings, 2 left in the rose (*)
+
+        """,
+      stderr: walking("Gas, kWh, Power, kWh and Water, cold, m3", "Month"),
+    }
+
+    rents = "Date\tRent, flat, USD\tGas, USD\tPower, USD\n2025-01\t1,200.00\t50\t60\n2025-02\t1,200.00\t70\t60\n"
+    expect run_command("- --show chronicle", input: rents) == CommandResult {
+      stdout: "* 2025-02: Gas, USD overtakes Power, USD, passing over\n1 crossing, 1 left in the rose (*)\n",
+      stderr: walking("Rent, flat, USD, Gas, USD and Power, USD", "Date"),
+    }
+  })
+}
+
+test "a long or a short summary row doesn't get a file refused" with scenarios {
+  with_tool(() => {
+    long = "Month;Gas;Power;Water\n2025-01;1,5;2,5;3,5\n2025-02;4,5;2,5;3,5\nTotal;6,0;5,0;7,0;\nMean;3,0;2,5;3,5;\n"
+    expect run_command("- --show chronicle", input: long) == CommandResult {
+      stdout: """
+        * 2025-02: Gas overtakes Power, passing over
+        * 2025-02: Gas overtakes Water, passing over
+        2 crossings, 2 left in the rose (*)
+
+        """,
+      stderr: "{walking_bills}leashes: left out 2 summary rows, starting at line 4\n",
+    }
+
+    short = "Month,Gas,Power,Water,Tags\n2025-01,1,5,9,a;b\nSubtotal\n2025-02,6,5,9,a;b\n2025-03,6,5,9,a;b\n2025-04,6,5,9,a;b\n"
+    expect run_command("- --show chronicle", input: short) == CommandResult {
+      stdout: "* 2025-02: Gas overtakes Power, passing over\n1 crossing, 1 left in the rose (*)\n",
+      stderr: "{walking_bills}leashes: left out 1 summary row, starting at line 3\n",
+    }
+  })
+}
+
 test "a file with no names doesn't lose its first row to them" with scenarios {
   with_tool(() => {
     input = "2025-01,90,60,30\n2025-02,50,61,31\n2025-03,70,62,32\n"
