@@ -671,3 +671,45 @@ test "a date only has to fit in a period if it's in the span, and has a value" {
   expect reading(text, by_month(:mean, since("2025"))) == "a b c | 2025-01: 1 2 3 | 2025-02: 4 5 6"
   expect read_sheet(text, by_month(:mean)) fails :outlasts_period(2, _, _)
 }
+
+// There are few counts, so that a wrong separator often fits too.
+data Clutter { dialect: Dialect, count: Reading }
+
+fn Clutter.after(self, word: Str) -> Text { word + "{@dialect.separator}x".repeat(@count) }
+
+fn Dialect.line(self, cells: [Text], quotes_all: Bool = false) -> Text {
+  cells
+    .map(cell => if quotes_all or cell.contains(@separator) { "\"{cell}\"" } else { copy cell })
+    .join(@separator)
+}
+
+// Its name is followed by `length` cells.
+data SummaryRow { place: Place, name: Summary, length: Length, figure: Reading }
+type Length = Int where 0 <= it <= 8
+
+test "a good file is walked, whatever separators are in its names, cells and summary rows" (
+  dialect: Dialect,
+  in_names: [Clutter; 3],
+  in_tags: Clutter,
+  has_marks: [Bool; 3],
+  quotes_names: Bool,
+  summaries: List<SummaryRow>,
+) {
+  names = [0, 1, 2].map(at => in_names[at].after(headings[at]))
+  point = if dialect.mark == :point { "." } else { "," }
+  var lines = List<Text>(), rows = List<Text>()
+  for month in 1..=4 {
+    values = has_marks.map(has_mark => if has_mark { "{month}.5" } else { "{month}" })
+    written = values.map(value => value.replace(".", point))
+    lines.push(dialect.line(["2025-0{month}"] + written + [in_tags.after("tag")]))
+    rows.push("2025-0{month}: {values.join(" ")}")
+  }
+
+  for summary in summaries {
+    figures = List.filled(summary.length, copy ["", "6", "6,0", "a;b|c"][summary.figure])
+    lines.insert(summary.place - 1, dialect.line([copy summary.name.written] + figures))
+  }
+
+  lines.insert(0, dialect.line(["Month"] + names + ["Tags"], quotes_names))
+  expect reading(lines.join("\n")) == "{names.join(" ")} | {rows.join(" | ")}"
+}
