@@ -1,7 +1,10 @@
 # Notes
 
 ## Open questions about the spec
-None.
+- **Which is right if two separators both fit, and both give three columns of numbers?** README.md gives the
+  rule, which reads such files as they always were. But a row like `Total;5;7;9` is a summary only between
+  semicolons. Between commas it's a short row, so adding it rules the commas out. That's the one exception to
+  rule 14 here, and ending it would misread files that are read rightly now.
 
 ## Rules that must always hold
 1. Every crossing is a real overtaking, and every overtaking is a crossing. A tie isn't one.
@@ -18,6 +21,7 @@ None.
 11. Rounding never makes or hides a crossing, or changes who is on top.
 12. The chronicle and the rose are the same on either scale.
 13. Moving a sign from inside the brackets to outside never changes a value.
+14. Adding summary rows, of any length, never changes whether a file is walked, or how.
 
 ## Other rules
 - Numbers are compared exactly, as written. They may have a currency or percent sign, thousands in
@@ -28,10 +32,9 @@ None.
   sign and a bare number other than zero, even in a row with a missing value. The message gives the
   first cell that clashes with one above it. Different columns may have different signs, and are
   compared as written, so 50% in one is above 0.6 in another.
-- Cells may be separated by commas, semicolons, tabs or bars. With semicolons, a comma in any chosen
-  cell makes the comma the decimal mark. Otherwise it's the point. `--decimal` overrides both. Without
-  it, a file that isn't separated by commas is refused if its chosen cells all fit either mark and would
-  differ, as with 1.200 among whole numbers.
+- With semicolons between the cells, a comma in any chosen cell makes the comma the decimal mark.
+  Otherwise it's the point. `--decimal` overrides both. Without it, a file that isn't separated by commas
+  is refused if its chosen cells all fit either mark and would differ, as with 1.200 among whole numbers.
 - A chosen cell that's blank, NA, N/A, NaN or null is missing. Without `--by`, its row is left out, and
   standard error says so, unless there's a span and the row isn't dated inside it. Two steps are needed.
 - A file is read as if its summary rows (see README.md) weren't there, even with `--no-sort`. They may

@@ -78,6 +78,12 @@ logarithmic scale".
   that changed by the larger amount, though its leash may now swing less: 100 to 30 passes over 2 to 40.
 
 ## What it makes of a CSV
+- **The separator is the tab, semicolon, comma or bar that fits.** One fits if it gives the names, and every
+  row but the summaries, the same number of cells, three at least. If none does, the file is refused.
+- **If several fit, it's the one with the most names, of those that give three columns of numbers.** A comma
+  between two digits doesn't count towards the names, and a tie goes by the order above. The limit is that a
+  wrong separator can give numbers too. If `Draws a,b,c,d,e,f` is over `4,8,15,16,23,42` in a semicolon file of
+  five columns, the commas win, and the dogs are b, c and d. Put quotation marks round that name to settle it.
 - **Summary rows are left out.** A row is one if its date is exactly Total, Totals, Subtotal, Grand
   total, Sum, Average or Mean, in any case, with or without a closing colon. "Total 2025", "Median"
   and "Summe" are walked like any other date. So is a row that says Total in some other column than

@@ -147,39 +147,104 @@ fn is_data(cell: Str, mark: DecimalMark?) -> Bool {
     or instant_of(cell) is not none
 }
 
-fn read_grid(text: Str, choice: Choice) -> Grid {
-  separator = csv.guess_separator(text)
-  repaired =
-    csv.repair(text, separator, csv.Leniency { trim_around_quotes: true, allow_lone_cr: true })
-  var reader = csv.reader(repaired, separator), records = List<Record>()
-  if not reader.next() { fail Problem.too_few_rows }
-  header = reader.row.map(name => copy unicode.trim(name))
-  if choice.columns.is_empty()
-      and header.all(cell => is_data(as_iso(cell, choice.order), choice.mark)) {
-    fail Problem.no_names
-  }
+// The file as strict CSV, if this is its separator.
+data Source { text: Text, separator: csv.Separator }
 
-  // A named reader refuses repeated names. It would refuse a short summary row too, so it stops
-  // here.
-  _ = csv.named_reader(repaired, separator)
+fn Source.new(text: Str, separator: csv.Separator) -> Source {
+  leniency = csv.Leniency { trim_around_quotes: true, allow_lone_cr: true }
+  Source { text: csv.repair(text, separator, leniency), separator }
+}
+
+// It's empty if the first row can't be split this way.
+fn Source.names(self) -> List<Text> {
+  var reader = csv.reader(@text, @separator)
+  _ = reader.next() catch _ { return [] }
+  reader.row
+}
+
+// A grid with the names, and no records yet.
+fn Grid.new(source: Source, choice: Choice) -> Grid {
+  header = source.names().map(name => copy unicode.trim(name))
+  Grid { header, records: [], separator: source.separator, mark: choice.mark, order: choice.order }
+}
+
+// If it fails, the records before the faulty one are kept.
+fn Grid.read_records(edit self, source: Source) {
+  var reader = csv.reader(source.text, source.separator)
+  _ = reader.next()
   while reader.next() {
     record = Record {
       line: reader.line,
       cells: List.filled_by(
-        header.size,
+        @header.size,
         column => copy unicode.trim(reader.row.get(column) else ""),
       ),
-      is_ragged: reader.row.size != header.size,
+      is_ragged: reader.row.size != @header.size,
     }
 
     if record.is_ragged and not record.cells.any(cell => names_a_summary(cell)) {
       fail record.miscount()
     }
 
-    records.push(record)
+    @records.push(record)
+  }
+}
+
+// A comma between two digits may be a decimal one, so it doesn't make another name here.
+fn Source.width(self) -> Int {
+  names = @names()
+  var width = names.size
+  if @separator != ',' { return width }
+  for at in 1..names.size {
+    if names[at - 1].bytes.last()?.is_digit() == true and names[at].get(0)?.is_digit() == true {
+      width -= 1
+    }
   }
 
-  Grid { header, records, separator, mark: choice.mark, order: choice.order }
+  width
+}
+
+// Whether the separator fits, whether it gives three columns of numbers, and its width.
+fn Source.merit(self, choice: Choice) -> (Bool, Bool, Int) {
+  var grid = Grid(self, choice)
+  fits = {
+    grid.read_records(self)
+    named = choice.columns.filter_map(name => grid.find_column(name))
+    named_date = if choice.date is some(name) { grid.find_column(name) } else { none }
+    _ = grid.remove_summaries(named_date, named)
+    true
+  } catch _ {
+    false
+  }
+
+  (fits, grid.free_columns([]).count(column => grid.holds_numbers(column)) >= 3, @width())
+}
+
+// Of two with equal merit, the earlier one wins.
+const separators: [csv.Separator; 4] = ['\t', ';', ',', '|']
+
+// If no separator fits, the file will be refused, and this only decides which fault is named.
+fn choose_source(text: Str, choice: Choice) -> Source {
+  var sources =
+    separators.filter(separator => text.has(separator)).map(separator => Source(text, separator))
+  sources.retain(source => source.names().size >= 3)
+  if sources.size == 1 { return sources.remove(0) }
+  sources.max_by(source => source.merit(choice)) else Source(text, csv.guess_separator(text))
+}
+
+fn read_grid(text: Str, choice: Choice) -> Grid {
+  source = choose_source(text, choice)
+  var grid = Grid(source, choice)
+  is_unnamed = choice.columns.is_empty()
+    and not grid.header.is_empty()
+    and grid.header.all(cell => is_data(as_iso(cell, choice.order), choice.mark))
+  if is_unnamed { fail Problem.no_names }
+
+  // A named reader refuses repeated names. It would refuse a short summary row too, so it stops
+  // here.
+  _ = csv.named_reader(source.text, source.separator)
+  grid.read_records(source)
+  grid
 }
 
 fn is_missing(cell: Str) -> Bool {
@@ -227,10 +292,13 @@ fn Grid.holds_numbers(self, column: Int) -> Bool {
   majority > 0
 }
 
-fn Grid.column_called(self, name: Str) -> Int {
+fn Grid.find_column(self, name: Str) -> Int? {
   @header.find_where(heading => heading == name)
     else @header.find_where(heading => unicode.equals_no_case(heading, name))
-    else fail Problem.no_such_column(name, @header)
+}
+
+fn Grid.column_called(self, name: Str) -> Int {
+  @find_column(name) else fail Problem.no_such_column(name, @header)
 }
 
 fn Grid.name_or_place(self, column: Int) -> Text {

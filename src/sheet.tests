@@ -713,3 +713,39 @@ test "a good file is walked, whatever separators are in its names, cells and sum
   lines.insert(0, dialect.line(["Month"] + names + ["Tags"], quotes_names))
   expect reading(lines.join("\n")) == "{names.join(" ")} | {rows.join(" | ")}"
 }
+
+test "if just one separator fits, it's used, though another gives more names and numbers" {
+  text = "Date;a;b;c;p,q,r,s,u,v\n2025-01;1;2;3;9,9,9,9,9,9\n2025-02;4;5;6;9,9,9,9,9"
+  expect reading(text) == "a b c | 2025-01: 1 2 3 | 2025-02: 4 5 6"
+
+  // The short row is a summary only if the dates are in its column.
+  survey = "Date;a;b;c;p,q,r,s,u,v\n2025-01;1;2;3;9,9,9,9,9,9\n2025-02;4;5;6;9,9,9,9,Average"
+  expect reading(survey) == reading(text)
+}
+
+test "of several separators that fit, the one with three columns of numbers and the most names wins" {
+  (names, first, second) = each(
+    ("Date;a;b;c;p,q,r,s,u,v", "2025;1;2;3;x,x,x,x,x,x", "2026;4;5;6;x,x,x,x,x,x"),
+    ("Date,a,b,c,p;q;r;s", "2025,1,2,3,9;9;9;9", "2026,4,5,6,9;9;9;9"),
+    ("Date;a;b;c;p,q,r,s,u", "2025;1;2;3;9,9,9,9,9", "2026;4;5;6;9,9,9,9,9"),
+    ("Date,a,b,c,p|q|r|s|u", "2025,1,2,3,9|9|9|9|9", "2026,4,5,6,9|9|9|9|9"),
+    ("Date;a;b;c;Draws 1,2,3,4,5,6", "2025;1;2;3;9,9,9,9,9,9", "2026;4;5;6;9,9,9,9,9,9"),
+  )
+  expect reading("{names}\n{first}\n{second}") == "a b c | 2025: 1 2 3 | 2026: 4 5 6"
+}
+
+test "quoting a name settles the separator where the rule would choose wrongly" {
+  rows = "\n2025;1;2;3;9,9,9,9,9,9\n2026;4;5;6;9,9,9,9,9,9"
+  expect reading("Date;a;b;c;p,q,r,s,u,v{rows}").starts_with("q r s | ")
+  expect reading("Date;a;b;c;\"p,q,r,s,u,v\"{rows}") == "a b c | 2025: 1 2 3 | 2026: 4 5 6"
+}
+
+test "a faulty file with commas in its names is refused for its real fault" {
+  text = "Month;a, x;b, x;c, x, y\n2025-01;1,5;2,5;3,5\n2025-02;4,5;2,5;3,5"
+  expect reading("{text}\n2025-03;1,5;2,5")
+    == "a row has a different number of cells than the header, on line 4"
+  expect reading(text, Choice { date: "Day" })
+    == "no column is called \"Day\". There are: Month, a, x, b, x, c, x, y"
+  expect reading(text.replace("c, x, y", "a, x")) == "two columns have the same name, on line 1"
+  expect reading("1,5;2,5;3,5\n4,5;2,5;3,5\n4,5;2,5;3,5").starts_with(needs_names)
+}
