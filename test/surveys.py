@@ -4,6 +4,7 @@ import os
 import random
 import resource
 import subprocess
+from datetime import date, timedelta
 
 ROWS, QUESTIONS = 5_000, 200
 
@@ -41,3 +42,18 @@ def ratings(count=QUESTIONS, rows=ROWS):
 
 random.seed(1)
 check("the ticket's survey", respondents() + scores() + ratings())
+check("the largest in the ticket", respondents(20_000) + scores(20_000) + ratings(250, 20_000))
+check("as wide as a spreadsheet", respondents(50) + scores(50) + ratings(16_380, 50))
+
+# Each way in which the dates are found, with each kind of column between them and the ratings.
+days = [f"{date(2000, 1, 1) + timedelta(row)}" for row in range(ROWS)]
+amounts = columns([f"N{at}" for at in range(QUESTIONS)], ["1", "20", "3.5"])
+for dating, dates in {"text": respondents(), "a name": [["Date", *days]], "ISO dates": [["Sent", *days]]}.items():
+    for kind, answers in {
+        "ratings": ratings(),
+        "ratings with no names": [["", *column[1:]] for column in ratings()],
+        "ticked boxes": columns([f"Q{at}" for at in range(QUESTIONS)], ["", "", "Average"]),
+        "scores in words or numbers": columns([f"Q{at}" for at in range(QUESTIONS)], ["1", "2", "5", "Average"]),
+    }.items():
+        check(f"{kind}, dated by {dating}", scores() + amounts + dates + answers)
+check("dates after the ratings", scores() + ratings() + [["Sent", *days]])
