@@ -15,6 +15,9 @@ fn to_the_nanosecond(date: Str) -> Text {
 // Only ISO dates, since 03/04/2025 may be in March or in April. A time with no offset counts as
 // UTC.
 pub fn instant_of(date: Str) -> Instant? {
+  // Whole columns of words are tried as dates, so they're spared the parser.
+  if not date.bytes.any(byte => byte.is_digit()) { return none }
+
   // ISO would read 1122024 as a day of the year 1122.
   if date.size == 7 and date.to_int() is not none { return none }
   parsed = try (zone.parse_iso8601(to_the_nanosecond(date))

@@ -91,6 +91,8 @@ fn inside_brackets(text: Str) -> Str? { text.strip_prefix("(")?.strip_suffix(")"
 // Accepts a sign or an accountant's brackets, a currency or percent sign on either side of those,
 // thousands and an exponent.
 pub fn read_number(text: Str, mark: DecimalMark) -> Number? {
+  // Whole columns of words are tried as numbers, so they're turned away at once.
+  if not text.bytes.any(byte => byte.is_digit()) { return none }
   if inside_brackets(text) is some(owed) {
     return (try read_unsigned(without_unit(owed), mark)).negated_if(true)
   }

@@ -130,9 +130,10 @@ fn names_a_summary(cell: Str) -> Bool {
   summary_names.any(word => name.equals_no_case_ascii(word))
 }
 
+// A copy shares its names and records, since one is made for each column that may name summaries.
 data Grid {
-  header: List<Text>,
-  records: List<Record>,
+  header: Frozen<List<Text>>,
+  records: List<Frozen<Record>>,
   separator: csv.Separator,
   mark: DecimalMark?,
   order: DateOrder?,
@@ -164,7 +165,7 @@ fn Source.names(self) -> List<Text> {
 
 // A grid with the names, and no records yet.
 fn Grid.new(source: Source, choice: Choice) -> Grid {
-  header = source.names().map(name => copy unicode.trim(name))
+  header = Frozen.of(source.names().map(name => copy unicode.trim(name)))
   Grid { header, records: [], separator: source.separator, mark: choice.mark, order: choice.order }
 }
 
@@ -186,7 +187,7 @@ fn Grid.read_records(edit self, source: Source) {
       fail record.miscount()
     }
 
-    @records.push(record)
+    @records.push(Frozen.of(record))
   }
 }
 
@@ -282,7 +283,8 @@ fn Grid.check_mark_is_clear(self, columns: [Int]) {
 fn Grid.holds_numbers(self, column: Int) -> Bool {
   mark = @decimal_mark([column])
   var majority = 0
-  for record in @records {
+  for at, record in @records {
+    if majority.abs() > @records.size - at { break }  // The rest can't turn it.
     cell = record.cells[column]
     if not is_missing(cell) {
       majority += if read_number(cell, mark) is none { -1 } else { 1 }
@@ -290,6 +292,10 @@ fn Grid.holds_numbers(self, column: Int) -> Bool {
   }
 
   majority > 0
+}
+
+fn Grid.holds_text(self, column: Int) -> Bool {
+  @records.any(record => not is_missing(record.cells[column])) and not @holds_numbers(column)
 }
 
 fn Grid.find_column(self, name: Str) -> Int? {
@@ -309,10 +315,15 @@ const time_headings: [Str; 11] = [
   "date", "time", "timestamp", "year", "quarter", "month", "week", "day", "period", "step", "t",
 ]
 
+fn is_time_heading(heading: Str) -> Bool {
+  time_headings.any(word => heading.equals_no_case_ascii(word))
+}
+
 // Whether most rows have an ISO date of their own here, which can't be just a number.
 fn Grid.holds_dates(self, column: Int) -> Bool {
   var dates = Set<Text>()
-  for record in @records {
+  for at, record in @records {
+    if 2 * (at - dates.size) >= @records.size { return false }  // Half have had none.
     cell = @date_in(record, column)
     if cell.to_int() is none and instant_of(cell) is not none { dates.add(cell) }
   }
@@ -355,13 +366,17 @@ fn Grid.guess_date_column(self, taken: [Int]) -> Int? {
     }
   }
 
-  if free.first_where(column => @holds_dates(column)) is some(found) { return found }
-  for column in free {
-    has_text = @records.any(record => not is_missing(record.cells[column]))
-    if has_text and not @holds_numbers(column) { return column }
-  }
+  free.first_where(column => @holds_dates(column))
+    else free.first_where(column => @holds_text(column))
+}
 
-  none
+// Rules out most columns as the dates without reading the whole grid, as guessing them would. The
+// free columns to its left are searched from the nearest, so that a wide file's ratings rule each
+// other out.
+fn Grid.may_be_dated_by(self, column: Int, to_its_left: [Int]) -> Bool {
+  if is_time_heading(@header[column]) or @holds_dates(column) { return true }
+  (@header[column].is_empty() or @holds_text(column))
+    and to_its_left.last_where(other => @holds_text(other)) is none
 }
 
 fn Grid.names_summaries(self, column: Int) -> Bool {
@@ -379,10 +394,12 @@ fn Grid.without_summaries(self, column: Int) -> Grid {
 // column is judged without the rows that it names as summaries. One with no name stands in for the
 // dates where there are none.
 fn Grid.guess_summary_column(self, taken: [Int]) -> Int? {
-  suspects = @free_columns(taken).filter(column => @names_summaries(column))
-  if suspects.is_empty() { return none }
-  for column in suspects {
+  free = @free_columns(taken)
+  if not free.any(column => @names_summaries(column)) { return none }
+  for at, column in free {
+    if not @names_summaries(column) { continue }
     rest = @without_summaries(column)
+    if not rest.may_be_dated_by(column, free[..at]) { continue }
     dates = rest.guess_date_column(taken)
     holds_dates = dates == column or (dates is none and @header[column].is_empty())
     if holds_dates and not rest.records.is_empty() { return column }
@@ -415,7 +432,7 @@ fn Grid.remove_summaries(edit self, date_column: Int?, taken: [Int]) -> List<Int
 fn Grid.guess_value_columns(self, date_column: Int?) -> List<Int> {
   var columns = List<Int>()
   for column, heading in @header {
-    is_time = column == date_column or time_headings.any(word => heading.equals_no_case_ascii(word))
+    is_time = column == date_column or is_time_heading(heading)
     if not is_time and not heading.is_empty() and @holds_numbers(column) { columns.push(column) }
     if columns.size == 3 { return columns }
   }

@@ -749,3 +749,54 @@ test "a faulty file with commas in its names is refused for its real fault" {
   expect reading(text.replace("c, x, y", "a, x")) == "two columns have the same name, on line 1"
   expect reading("1,5;2,5;3,5\n4,5;2,5;3,5\n4,5;2,5;3,5").starts_with(needs_names)
 }
+
+table Answer | written: Str {
+  blank      | ""
+  number     | "7"
+  word       | "Good"
+  average    | "Average"
+  january    | "2025-01"
+  february   | "2025-02"
+  march      | "2025-03"
+}
+
+table Question | written: Str {
+  unnamed      | ""
+  plain        | "Q"
+  day          | "Day"
+  time         | "Time"
+  month        | "Month"
+}
+
+test "no column that would be guessed as the dates is ruled out beforehand" (
+  questions: [Question; 4],
+  rows: [[Answer; 4]?; 4],
+  named: Column?,
+) {
+  grid = Grid {
+    header: Frozen.of(questions.map(question => copy question.written)),
+    records: rows.filter_map(row => row).map(row => Frozen.of(Record {
+      line: 0,
+      cells: row.map(answer => copy answer.written),
+      is_ragged: false,
+    })),
+    separator: ',',
+    mark: none,
+    order: none,
+  }
+
+  taken: List<Int> = if named is some(column) { [column] } else { [] }
+  (free, dates) = (grid.free_columns(taken), grid.guess_date_column(taken))
+  for at, column in free {
+    if dates == column or (dates is none and questions[column] == :unnamed) {
+      expect grid.may_be_dated_by(column, free[..at])
+    }
+
+    // These stop counting once they know, so here every cell is counted.
+    answers = rows.filter_map(row => row?.get(column))
+    numbers = answers.count(answer => answer == :number)
+    expect grid.holds_numbers(column) == (2 * numbers > answers.count(answer => answer != :blank))
+    months = [Answer.january, :february, :march].count(month => answers.has(month))
+    expect grid.holds_dates(column) == (2 * months > answers.size)
+  }
+}
