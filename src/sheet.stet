@@ -205,8 +205,8 @@ fn Source.width(self) -> Int {
   width
 }
 
-// Whether the separator fits, whether it gives three columns of numbers, and its width.
-fn Source.merit(self, choice: Choice) -> (Bool, Bool, Int) {
+// Whether the separator fits, and whether it gives three columns of numbers.
+fn Source.merits(self, choice: Choice) -> (Bool, Bool) {
   var grid = Grid(self, choice)
   fits = {
     grid.read_records(self)
@@ -218,19 +218,24 @@ fn Source.merit(self, choice: Choice) -> (Bool, Bool, Int) {
     false
   }
 
-  (fits, grid.free_columns([]).count(column => grid.holds_numbers(column)) >= 3, @width())
+  (fits, grid.free_columns([]).count(column => grid.holds_numbers(column)) >= 3)
 }
 
-// Of two with equal merit, the earlier one wins.
+// Of two that give as many names, the earlier one is tried first.
 const separators: [csv.Separator; 4] = ['\t', ';', ',', '|']
 
-// If no separator fits, the file will be refused, and this only decides which fault is named.
 fn choose_source(text: Str, choice: Choice) -> Source {
   var sources =
     separators.filter(separator => text.has(separator)).map(separator => Source(text, separator))
   sources.retain(source => source.names().size >= 3)
   if sources.size == 1 { return sources.remove(0) }
-  sources.max_by(source => source.merit(choice)) else Source(text, csv.guess_separator(text))
+  sources.sort_by(source => -source.width())
+  if sources.find_where(source => source.merits(choice) == (true, true)) is some(at) {
+    return sources.remove(at)
+  }
+
+  // The file is faulty, so what's left is to refuse it for the right fault.
+  sources.max_by(source => source.merits(choice)) else Source(text, csv.guess_separator(text))
 }
 
 fn read_grid(text: Str, choice: Choice) -> Grid {
