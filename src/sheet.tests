@@ -458,6 +458,12 @@ test "a summary isn't walked when the dates only show once other summaries are g
   expect read_sheet(text, Choice {}).summary_lines == [4, 5, 6]
 }
 
+test "a Total and a Mean under the dates don't make a summary of a row that's rated Average" {
+  text = "Rating,Billed,a,b,c\nGood,2025-01,1,2,3\nAverage,2025-02,4,5,6\nPoor,2025-03,7,8,9"
+  expect reading(text) == "a b c | 2025-01: 1 2 3 | 2025-02: 4 5 6 | 2025-03: 7 8 9"
+  expect reading("{text}\n,Total,12,15,18\n,Mean,4,5,6") == reading(text)
+}
+
 // What a Time column can hold that isn't a date.
 table TimeOfDay | written: Str {
   minutes       | "08:00"
