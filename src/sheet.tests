@@ -464,6 +464,32 @@ test "a Total and a Mean under the dates don't make a summary of a row that's ra
   expect reading("{text}\n,Total,12,15,18\n,Mean,4,5,6") == reading(text)
 }
 
+test "summary rows change nothing, wherever the ISO dates are and whatever words are beside them" (
+  words: [(Summary?, Summary?); 4],
+  dates_at: Column,
+  heading: Question,
+  summaries: List<SummaryRow>,
+) {
+  var rows: List<List<Text>> = [["Rating", "a", "Remark", "b", "c"]]
+  rows[0].insert(dates_at, heading.written)
+  for at, (rating, remark) in words {
+    var row: List<Text> = [rating?.written else "Good", "{at}", remark?.written else "", "2", "1"]
+    row.insert(dates_at, "2025-0{at + 1}")
+    rows.push(row)
+  }
+
+  plain = reading(rows.map(row => row.join(",")).join("\n"))
+  expect plain == "a b c | 2025-01: 0 2 1 | 2025-02: 1 2 1 | 2025-03: 2 2 1 | 2025-04: 3 2 1"
+  for summary in summaries {
+    var row =
+      List.filled(dates_at + summary.length, copy ["", "6", "#DIV/0!", "Sum"][summary.figure])
+    row.insert(dates_at, summary.name.written)
+    rows.insert(summary.place, row)
+  }
+
+  expect reading(rows.map(row => row.join(",")).join("\n")) == plain
+}
+
 // What a Time column can hold that isn't a date.
 table TimeOfDay | written: Str {
   minutes       | "08:00"
