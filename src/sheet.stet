@@ -397,20 +397,24 @@ fn Grid.without_summaries(self, column: Int) -> Grid {
 
 // A summary is known by its date, but mustn't sway the guess of which column that is. So each
 // column is judged without the rows that it names as summaries. One with no name stands in for the
-// dates where there are none.
+// dates where there are none. One of ISO dates comes first, since its summaries can hide them when
+// another is judged.
 fn Grid.guess_summary_column(self, taken: [Int]) -> Int? {
   free = @free_columns(taken)
   if not free.any(column => @names_summaries(column)) { return none }
+  var runner_up: Int? = none
   for at, column in free {
     if not @names_summaries(column) { continue }
     rest = @without_summaries(column)
     if not rest.may_be_dated_by(column, free[..at]) { continue }
     dates = rest.guess_date_column(taken)
-    holds_dates = dates == column or (dates is none and @header[column].is_empty())
-    if holds_dates and not rest.records.is_empty() { return column }
+    is_dating = dates == column or (dates is none and @header[column].is_empty())
+    if not is_dating or rest.records.is_empty() { continue }
+    if rest.holds_dates(column) { return column }
+    runner_up = runner_up else column
   }
 
-  @guess_date_column(taken)
+  runner_up else @guess_date_column(taken)
 }
 
 // Returns their lines, in order. What's left is read as if they had never been there, so it may
