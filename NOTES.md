@@ -2,9 +2,11 @@
 
 ## Open questions about the spec
 - **Which is right if two separators both fit, and both give three columns of numbers?** README.md gives the
-  rule, which reads such files as they always were. But a row like `Total;5;7;9` is a summary only between
-  semicolons. Between commas it's a short row, so adding it rules the commas out. That's the one exception to
-  rule 14 here, and ending it would misread files that are read rightly now.
+  rule, which keeps every such file that was read rightly. But a row like `Total;5;7;9` is a summary only
+  between semicolons. Between commas it's a short row, so adding it rules the commas out. Where they had
+  wrongly won, that mends the reading, against rule 14. An option to name the separator would settle it.
+- **Is a line of just `Subtotal` a summary if the dates aren't in the first column?** A summary is known by
+  its date, so for now it isn't, and the file is refused for a short row.
 
 ## Rules that must always hold
 1. Every crossing is a real overtaking, and every overtaking is a crossing. A tie isn't one.

@@ -83,7 +83,8 @@ logarithmic scale".
 - **If several fit, it's the one with the most names, of those that give three columns of numbers.** A comma
   between two digits doesn't count towards the names, and a tie goes by the order above. The limit is that a
   wrong separator can give numbers too. If `Draws a,b,c,d,e,f` is over `4,8,15,16,23,42` in a semicolon file of
-  five columns, the commas win, and the dogs are b, c and d. Put quotation marks round that name to settle it.
+  five columns, the commas win, and the dogs are b, c and d. The commas in 1,200,000 can do the same, if
+  every row has just as many as the names do. Put quotation marks round one such name to settle it.
 - **Summary rows are left out.** A row is one if its date is exactly Total, Totals, Subtotal, Grand
   total, Sum, Average or Mean, in any case, with or without a closing colon. "Total 2025", "Median"
   and "Summe" are walked like any other date. So is a row that says Total in some other column than
@@ -162,9 +163,12 @@ These are only tested too:
 - Reading the CSV: its separator, its row of names, its numbers in each notation, its decimal mark, mixed
   units, missing values, the line of a mistake, finding the dates, and sorting or reversing by them, with a
   warning where the order is a guess.
+- That the line on standard error names the columns that were walked, and that a sign means the same inside
+  the brackets and outside.
 - Reading dates with `--date-order`, which rows are in a span, the periods' names, and the rounding of a
   written mean. A script compares the built program with Python's calendar and exact fractions.
-- That a summary row never makes or undoes a crossing. A test reads files with and without them.
+- That a summary row never makes or undoes a crossing. Tests read files with and without them, under each
+  separator. A script checks that a survey's rating of Average doesn't change its chronicle, or slow it much.
 - All of the drawing, the chronicle's words and the warnings. Tests read the SVG back to check both
   scale bars, which leash is on top, each pane's colour, the key, the carved dates, and that each petal has
   the date of the crossing beside it. They also follow the painted leashes, to check that the rose shows the
@@ -173,7 +177,8 @@ These are only tested too:
   changes neither the chronicle, the rose nor the values under the dogs. A script compares the built
   program's windows with exact fractions. The labels' widths are estimates, since the viewer chooses the font.
 - That `--out` replaces only a window, a chronicle or an empty file, whatever the input and through
-  links too, and that a run that fails or is killed leaves no half-written file.
+  links too, and that a run that fails or is killed never leaves `--out` half written. A killed one can leave
+  a hidden file beside it, which the next save to that name removes.
 
 A window or a chronicle whose words you've changed still counts as one, so `--out` replaces it. It looks
 at the file just before it saves, and takes no lock. Nothing stops the shell's own `>` or `>>` from
