@@ -49,6 +49,25 @@ test "the chronicle lists each crossing, and stars those that last" with scenari
   })
 }
 
+test "leashes that only lie on top of one another leave nothing in the rose" with scenarios {
+  with_tool(() => {
+    input = "Month,Gas,Power,Water\n2025-01,10,20,30\n2025-02,25,20,30\n2025-03,40,20,30\n2025-04,40,35,30\n2025-05,33,35,30\n2025-06,20,35,30\n2025-07,20,25,30\n"
+    expect run_command("- --show chronicle", input: input) == CommandResult {
+      stdout: """
+          2025-02: Gas overtakes Power, passing over
+          2025-03: Gas overtakes Water, passing over
+          2025-04: Power overtakes Water, passing over
+          2025-05: Power overtakes Gas, passing under
+          2025-06: Water overtakes Gas, passing under
+          2025-07: Water overtakes Power, passing under
+        6 crossings, 0 left in the rose (*)
+
+        """,
+      stderr: walking_bills,
+    }
+  })
+}
+
 test "bad input exits with 1, and a bad command line with 2" with scenarios {
   with_tool(() => {
     expect run_command("lost.csv")

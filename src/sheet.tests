@@ -125,6 +125,23 @@ test "a mistake is refused, and named" {
   expect read_sheet("a,b,c\n1,2,3\n1,2", Choice {}) fails :bad_csv(_)
 }
 
+test "a file with several faults is refused for the one that the earliest stage finds" {
+  misnamed = Choice { columns: ["a", "b", "x"], date: "y" }
+  expect read_sheet("1,1,3\n4,5", Choice {}) fails :no_names
+  expect reading("a,a,c\n4,5", misnamed) == "two columns have the same name, on line 1"
+  expect read_sheet("a,b,c\n4,5", misnamed) fails :bad_csv(_)
+  expect read_sheet("a,b,c\n4,5,6", misnamed) fails :too_few_rows
+  expect read_sheet("a,b,c\n4,5,6\n7,Sum", misnamed) fails :no_such_column("x", _)
+  expect read_sheet("t,b,c\n4,5,6\n7,Sum", Choice { date: "y" }) fails :no_such_column("y", _)
+  expect read_sheet("t,b,c\n4,5,6\n7,Sum", Choice {}) fails :bad_csv(_)
+  expect read_sheet("t,b,c\n4,5,6\nSum", Choice {}) fails :too_few_rows
+  expect read_sheet("a;b\n1.200;2\n3;4", Choice { order: :dmy }) fails :too_few_columns
+  expect read_sheet("a;b;c\n1.200;2;3\n4;5;6", Choice { order: :dmy }) fails :no_dates
+  expect read_sheet("t;a;b;c\nx;1.200;2;3\ny;4;5;6", Choice { order: :dmy }) fails :unclear_mark(
+    _, _, _,
+  )
+}
+
 test "damage never makes the reader panic" (position: u8, replacement: Text) {
   text = "date,a,b,c\n2024-01,1,\"2,000\",3\n2024-02,4.5,-5,6e1\n2024-03,,8,9\n"
   at = Int(position) % text.size

@@ -113,3 +113,13 @@ test "unless all four columns are named, one line names those that were walked" 
     expect told.stderr == if names_dogs and names_dates { "" } else { line }
   })
 }
+
+test "of two dogs that changed equally, the one that was named first is on top" with scenarios {
+  with_tool(() => {
+    input = "Gas,Power,Water\n5,5,9\n4,6,9\n6,6,9\n4,6,9\n6,4,9\n"
+    expect run_command("- power gas water --show chronicle", input: input) == CommandResult {
+      stdout: "* row 5: Gas overtakes Power, passing under\n1 crossing, 1 left in the rose (*)\n",
+      stderr: "leashes: walking Power, Gas and Water, in numbered rows\n",
+    }
+  })
+}

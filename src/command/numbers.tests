@@ -29,6 +29,21 @@ test "--decimal says what 1.200 means" with scenarios {
   })
 }
 
+test "a missing value doesn't show which decimal mark is meant" with scenarios {
+  with_tool(() => {
+    input = "Month|Rent|Gas|Power\n2025-01|1.200|900|300\n2025-02|NA|900|300\n2025-03|850|900|300\n"
+    expect run_command("- --show chronicle", input: input) == CommandResult {
+      exit_code: 1,
+      stderr: "leashes: line 2: \"1.200\" under Rent can be read in two ways. Add --decimal point or --decimal comma\n",
+    }
+
+    expect run_command("- --show chronicle --decimal comma", input: input) == CommandResult {
+      stdout: "* 2025-03: Gas overtakes Rent, passing under\n1 crossing, 1 left in the rose (*)\n",
+      stderr: "{walking("Rent, Gas and Power", "Month")}leashes: left out 1 row with a missing value, starting at line 3\n",
+    }
+  })
+}
+
 test "0.45 isn't taken for a dive between 40% and 50%" with scenarios {
   with_tool(() => {
     input = "Month,Sofa,Garden,Pub\n2025-01,40%,30%,10%\n2025-02,0.45,30%,0\n2025-03,50%,30%,10%\n"

@@ -1,8 +1,9 @@
 // The order in which the rows are walked, and the warnings where that's a guess.
 import time
 import server/scenarios { CommandResult, run_command }
-import ../main { chronicle_of, kept_in_order, walking_by_date, with_tool }
+import ../main { chronicle_of, kept_in_order, walking_bills, walking_by_date, with_tool }
 
+const sorted = "is out of order, so the rows were sorted by date. If that's wrong, see --newest-first and --no-sort"
 const taken_as_newest_first = "leashes: the file was taken as newest first, equal dates included. If that's wrong, see --no-sort\n"
 
 test "dates that leave no doubt get no warning" with scenarios {
@@ -14,7 +15,6 @@ test "dates that leave no doubt get no warning" with scenarios {
 
 test "rows aren't put in a wrong order without a word" with scenarios {
   with_tool(() => {
-    sorted = "is out of order, so the rows were sorted by date. If that's wrong, see --newest-first and --no-sort"
     (dates, warning) = each(
       // Newest first, with two readings a day, and one that was added at the end.
       ("2025-01-02,2025-01-02,2025-01-01,2025-01-01,2025-01-03", "line 4: \"2025-01-01\" {sorted}"),
@@ -30,6 +30,21 @@ test "rows aren't put in a wrong order without a word" with scenarios {
     )
     expect chronicle_of(dates.split(',').map(date => "{date},1,2,3")).stderr
       == "leashes: {warning}\n"
+  })
+}
+
+test "a row that's out of place is walked at its date, with a warning" with scenarios {
+  with_tool(() => {
+    input = "Month,Gas,Power,Water\n2025-01,1,5,9\n2025-03,10,5,9\n2025-02,6,5,9\n"
+    expect run_command("- --show chronicle", input: input) == CommandResult {
+      stdout: """
+        * 2025-02: Gas overtakes Power, passing over
+        * 2025-03: Gas overtakes Water, passing over
+        2 crossings, 2 left in the rose (*)
+
+        """,
+      stderr: "{walking_bills}leashes: line 4: \"2025-02\" {sorted}\n",
+    }
   })
 }
 

@@ -1,6 +1,6 @@
 // What --scale changes, and what it leaves alone.
 import server/scenarios { CommandResult, read_file, run_command, write_file }
-import ../main { walking, with_tool }
+import ../main { walking, walking_bills, with_tool }
 import ../picture { read_svg }
 
 const rent = """
@@ -94,6 +94,17 @@ test "a value of zero or less gets the linear window, and a warning" with scenar
 
     expect run_command("- --scale log --show chronicle", input: input)
       == run_command("- --show chronicle", input: input)
+  })
+}
+
+test "the linear window is saved in place of a logarithmic one that can't be drawn" with scenarios {
+  with_tool(() => {
+    input = "Month,Gas,Power,Water\n2025-01,90,60,30\n2025-02,0,61,31\n2025-03,70,62,-2\n"
+    expect run_command("- --scale log -o zero.svg", input: input) == CommandResult {
+      stderr: "{walking_bills}leashes: 2025-02: Gas is zero or less, which a logarithmic scale can't show, so the scale is linear\n",
+    }
+
+    expect read_file("zero.svg") == run_command("-", input: input).stdout
   })
 }
 

@@ -62,3 +62,23 @@ test "a long or a short summary row doesn't get a file refused" with scenarios {
     }
   })
 }
+
+test "a month that's rated Average keeps its crossings, above a Total and a Mean" with scenarios {
+  with_tool(() => {
+    input = "Rating,Billed,Gas,Power,Water\nGood,2025-01,1,5,9\nAverage,2025-02,6,5,9\nPoor,2025-03,2,5,9\n,Total,9,15,27\n,Mean,3,5,9\n"
+    expect run_command("- --show chronicle", input: input) == CommandResult {
+      stdout: "  2025-02: Gas overtakes Power, passing over\n  2025-03: Power overtakes Gas, passing under\n2 crossings, 0 left in the rose (*)\n",
+      stderr: "{walking("Gas, Power and Water", "Billed")}leashes: left out 2 summary rows, starting at line 5\n",
+    }
+  })
+}
+
+test "a row too short to reach the dates' column isn't a summary" with scenarios {
+  with_tool(() => {
+    input = "Account,Month,Gas,Power,Water\nhome,2025-01,1,5,9\nSubtotal\nhome,2025-02,6,5,9\n"
+    expect run_command("- --show chronicle", input: input) == CommandResult {
+      exit_code: 1,
+      stderr: "leashes: a row has a different number of cells than the header, on line 3\n",
+    }
+  })
+}
