@@ -8,6 +8,120 @@ fn reading(text: Str, choice: Choice = Choice {}) -> Text {
   "{sheet.names.join(" ")} | {rows.join(" | ")}"
 }
 
+const needs_names = "the file needs a row of names"
+
+const date_advice = "can't be read as a date. Give the order of its numbers with --date-order, or another column with --date"
+
+// These have few values, so that they often repeat.
+type Column = Int where 0 <= it <= 3
+type DayOfMonth = Int where 1 <= it <= 5
+type RowIndex = Int where 1 <= it <= 5
+type CellIndex = Int where 0 <= it <= 3  // Picks one of the four cells that a test lists.
+
+const headings: [Str; 4] = ["a", "b", "c", "d"]
+
+// A name that a column of dates might have.
+table Heading | written: Str {
+  unnamed     | ""
+  plain       | "Q"
+  day         | "Day"
+  time        | "Time"
+  month       | "Month"
+}
+
+table Dialect | separator: Str | mark: DecimalMark {
+  commas      | ","            | :point
+  tabs        | "\t"           | :point
+  bars        | "|"            | :point
+  semicolons  | ";"            | :comma
+}
+
+fn Dialect.line(self, cells: [Text], quotes_all: Bool = false) -> Text {
+  cells
+    .map(cell => if quotes_all or cell.contains(@separator) { "\"{cell}\"" } else { copy cell })
+    .join(@separator)
+}
+
+table Summary | written: Str {
+  total       | "Total"
+  totals      | "TOTALS"
+  subtotal    | "Subtotal:"
+  grand_total | "Grand Total"
+  sum         | "sum"
+  average     | " AVERAGE: "
+  mean        | "Mean"
+}
+
+// Its name is followed by `length` cells.
+data SummaryRow { row: RowIndex, name: Summary, length: Length, figure: CellIndex }
+type Length = Int where 0 <= it <= 8
+
+// An hour near the new year, and one of the ways to write it.
+data Stamp { hour: Hour, style: Style }
+type Hour = Int where -3 <= it <= 3
+
+table Style | separator: Str | ending: Str     | hours_ahead: Int {
+  hours     | "T"            | ""              | 0
+  minutes   | "T"            | ":00"           | 0
+  spaced    | " "            | ":00"           | 0
+  seconds   | "T"            | ":00:00"        | 0
+  fraction  | " "            | ":00:00.000000" | 0
+  utc       | "T"            | ":00Z"          | 0
+  east      | "T"            | ":00+02:00"     | 2
+  west      | "T"            | ":00:00-05:00"  | -5
+}
+
+fn Stamp.written(self) -> Text {
+  local = @hour + @style.hours_ahead
+  day = if local < 0 { "2024-12-31" } else { "2025-01-01" }
+  "{day}{@style.separator}{local.floor_mod(24).zero_pad(2)}{@style.ending}"
+}
+
+// An amount in hundredths, and one of the ways in which people write it.
+data Amount { cents: i32, notation: Notation }
+
+type Notation =
+  | plain
+  | signed
+  | grouped
+  | sign_first
+  | sign_last
+  | accounts
+  | sign_outside
+  | scientific
+
+// A column keeps to one of these.
+table Sign | written: Str {
+  dollars  | "$"
+  pounds   | "£"
+  euros    | "€"
+  percent  | "%"
+}
+
+fn Amount.written(self, mark: DecimalMark, sign: Sign) -> Text {
+  (size, minus) = (Int(@cents).abs(), if @cents < 0 { "-" } else { "" })
+  (point, between) = if mark == :point { (".", ",") } else { (",", ".") }
+  fraction = "{point}{(size % 100).zero_pad(2)}"
+  grouped = (size / 100).with_commas().replace(",", between) + fraction
+
+  // A currency comes first and can be left out. A percent sign does neither.
+  (before, after) = if sign == :percent { ("", "%") } else { (sign.written, "") }
+  match @notation {
+    :plain => "{minus}{size / 100}{fraction}{after}"
+    :signed => "{if @cents < 0 { "−" } else { "+" }}{size / 100}{fraction}{after}"
+    :grouped => "{minus}{grouped}{after}"
+    :sign_first => "{minus}{before}{grouped}{after}"
+    :sign_last => "{minus}{grouped} {sign.written}"
+    :accounts => if @cents < 0 { "({before}{grouped}{after})" } else { "{before}{grouped}{after}" }
+    :sign_outside => if @cents < 0 {
+      "{before}({grouped}){after}"
+    } else {
+      "{before}{grouped}{after}"
+    }
+    :scientific => "{minus}{size}{point}0E-2{after}"
+  }
+}
+
 test "the first three columns of numbers are used, apart from times and row numbers" {
   expect reading(",Year,month,a,note,b,c,d\n0,2020,1,1,x,2.5,3e2,4\n1,2021,1,5,y,6,7,8\n")
     == "a b c | 2020: 1 2.5 300 | 2021: 5 6 7"
@@ -66,27 +180,6 @@ test "dates that only look like ISO ones keep the file's order" {
   )
   expect reading("date,a,b,c\n{one},1,2,3\n{other},4,5,6")
     == "a b c | {one}: 1 2 3 | {other}: 4 5 6"
-}
-
-// An hour near the new year, and one of the ways to write it.
-data Stamp { hour: Hour, style: Style }
-type Hour = Int where -3 <= it <= 3
-
-table Style | separator: Str | ending: Str     | hours_ahead: Int {
-  hours     | "T"            | ""              | 0
-  minutes   | "T"            | ":00"           | 0
-  spaced    | " "            | ":00"           | 0
-  seconds   | "T"            | ":00:00"        | 0
-  fraction  | " "            | ":00:00.000000" | 0
-  utc       | "T"            | ":00Z"          | 0
-  east      | "T"            | ":00+02:00"     | 2
-  west      | "T"            | ":00:00-05:00"  | -5
-}
-
-fn Stamp.written(self) -> Text {
-  local = @hour + @style.hours_ahead
-  day = if local < 0 { "2024-12-31" } else { "2025-01-01" }
-  "{day}{@style.separator}{local.floor_mod(24).zero_pad(2)}{@style.ending}"
 }
 
 test "timestamps in any mix of styles are sorted, and equal ones turn only with the whole file" (
@@ -148,51 +241,6 @@ test "damage never makes the reader panic" (position: u8, replacement: Text) {
   _ = reading("{text[..at]}{replacement}{text[at + 1..]}")
 }
 
-// An amount in hundredths, and one of the ways in which people write it.
-data Amount { cents: i32, notation: Notation }
-
-type Notation =
-  | plain
-  | signed
-  | grouped
-  | sign_first
-  | sign_last
-  | accounts
-  | sign_outside
-  | scientific
-
-// A column keeps to one of these.
-table Sign | written: Str {
-  dollars  | "$"
-  pounds   | "£"
-  euros    | "€"
-  percent  | "%"
-}
-
-fn Amount.written(self, mark: DecimalMark, sign: Sign) -> Text {
-  (size, minus) = (Int(@cents).abs(), if @cents < 0 { "-" } else { "" })
-  (point, between) = if mark == :point { (".", ",") } else { (",", ".") }
-  fraction = "{point}{(size % 100).zero_pad(2)}"
-  grouped = (size / 100).with_commas().replace(",", between) + fraction
-
-  // A currency comes first and can be left out. A percent sign does neither.
-  (before, after) = if sign == :percent { ("", "%") } else { (sign.written, "") }
-  match @notation {
-    :plain => "{minus}{size / 100}{fraction}{after}"
-    :signed => "{if @cents < 0 { "−" } else { "+" }}{size / 100}{fraction}{after}"
-    :grouped => "{minus}{grouped}{after}"
-    :sign_first => "{minus}{before}{grouped}{after}"
-    :sign_last => "{minus}{grouped} {sign.written}"
-    :accounts => if @cents < 0 { "({before}{grouped}{after})" } else { "{before}{grouped}{after}" }
-    :sign_outside => if @cents < 0 {
-      "{before}({grouped}){after}"
-    } else {
-      "{before}{grouped}{after}"
-    }
-    :scientific => "{minus}{size}{point}0E-2{after}"
-  }
-}
-
 type Cell = amount(Amount) | missing(Gap) | mistake(Mistake)
 
 table Gap | written: Str {
@@ -212,20 +260,10 @@ table Mistake | written: Str {
 
 // Most cells are amounts, so that most sheets are read to their end.
 data Line { amounts: [Amount; 4], oddity: (Column, Cell)? }
-type Column = Int where 0 <= it <= 3
 
 fn Line.cell(self, column: Int) -> Cell {
   if @oddity is some((at, cell)) and at == column { cell } else { :amount(@amounts[column]) }
 }
-
-table Dialect | separator: Str | mark: DecimalMark {
-  commas      | ","            | :point
-  tabs        | "\t"           | :point
-  bars        | "|"            | :point
-  semicolons  | ";"            | :comma
-}
-
-const headings: [Str; 4] = ["a", "b", "c", "d"]
 
 fn csv_of(lines: [Line], signs: [Sign; 4], dialect: Dialect) -> Text {
   var text = headings.join(dialect.separator)
@@ -236,12 +274,7 @@ fn csv_of(lines: [Line], signs: [Sign; 4], dialect: Dialect) -> Text {
       :mistake(mistake) => copy mistake.written
     })
 
-    text.add("\n")
-    text.add(
-      cells
-        .map(cell => if cell.contains(dialect.separator) { "\"{cell}\"" } else { copy cell })
-        .join(dialect.separator)
-    )
+    text.add("\n{dialect.line(cells)}")
   }
 
   text
@@ -313,13 +346,13 @@ test "between commas, the point is the decimal mark unless the other is asked fo
 }
 
 // A number with up to three decimal places, which can look like thousands.
-data Measure { digits: Digits, places: Places, is_grouped: Bool }
+data Quantity { digits: Digits, places: Places, is_grouped: Bool }
 type Digits = Int where 0 <= it <= 2500
 type Places = Int where 0 <= it <= 3
 
-fn Measure.thousandths(self) -> Int { @digits * 10.pow(3 - @places) }
+fn Quantity.thousandths(self) -> Int { @digits * 10.pow(3 - @places) }
 
-fn Measure.written(self, mark: DecimalMark) -> Text {
+fn Quantity.written(self, mark: DecimalMark) -> Text {
   (point, between) = if mark == :point { (".", ",") } else { (",", ".") }
   unit = 10.pow(@places)
   whole = (@digits / unit).with_commas().replace(",", if @is_grouped { between } else { "" })
@@ -327,8 +360,8 @@ fn Measure.written(self, mark: DecimalMark) -> Text {
 }
 
 test "whichever mark a file uses, its numbers are read as they were meant, or refused until it's named" (
-  one: Measure,
-  other: Measure,
+  one: Quantity,
+  other: Quantity,
   mark: DecimalMark,
 ) {
   text =
@@ -383,16 +416,6 @@ test "a fraction of a second is sorted, whatever its mark and its length" {
     == "a b c | {early}: 1 2 3 | {late}: 4 5 6"
 }
 
-table Summary | written: Str {
-  total       | "Total"
-  totals      | "TOTALS"
-  subtotal    | "Subtotal:"
-  grand_total | "Grand Total"
-  sum         | "sum"
-  average     | " AVERAGE: "
-  mean        | "Mean"
-}
-
 // What follows a summary's name. Some would be refused, or would show a decimal mark.
 table Figures | written: Str {
   sums        | ";900;50;700;0"
@@ -414,12 +437,9 @@ table Dating | heading: Str | prefix: Str {
   unnamed    | ""           | "202"
 }
 
-type Place = Int where 1 <= it <= 5
-type Reading = Int where 0 <= it <= 3
-
 test "a file is read just as it would be without its summary rows" (
-  rows: [(Place, Reading, Reading)?; 4],
-  summaries: List<(Place, Summary, Figures)>,
+  rows: [(DayOfMonth, CellIndex, CellIndex)?; 4],
+  summaries: List<(RowIndex, Summary, Figures)>,
   dating: Dating,
   is_newest_first: Bool,
   may_sort: Bool,
@@ -431,8 +451,8 @@ test "a file is read just as it would be without its summary rows" (
   })
 
   var plain = copy lines
-  for (place, summary, figures) in summaries {
-    at = place % (lines.size + 1)
+  for (row, summary, figures) in summaries {
+    at = row % (lines.size + 1)
     lines.insert(at, summary.written + figures.written)
     plain.insert(at, "")
   }
@@ -484,7 +504,7 @@ test "a Total and a Mean under the dates don't make a summary of a row that's ra
 test "summary rows change nothing, wherever the ISO dates are and whatever words are beside them" (
   words: [(Summary?, Summary?); 4],
   dates_at: Column,
-  heading: Question,
+  heading: Heading,
   summaries: List<SummaryRow>,
 ) {
   var rows: List<List<Text>> = [["Rating", "a", "Remark", "b", "c"]]
@@ -501,7 +521,7 @@ test "summary rows change nothing, wherever the ISO dates are and whatever words
     var row =
       List.filled(dates_at + summary.length, copy ["", "6", "#DIV/0!", "Sum"][summary.figure])
     row.insert(dates_at, summary.name.written)
-    rows.insert(summary.place, row)
+    rows.insert(summary.row, row)
   }
 
   expect reading(rows.map(row => row.join(",")).join("\n")) == plain
@@ -517,8 +537,13 @@ table TimeOfDay | written: Str {
   blank         | ""
 }
 
+table DayPrefix | written: Str {
+  extended      | "2025-01-0"
+  basic         | "2025010"
+}
+
 test "a Time column with no dates changes nothing beside a Day column of ISO dates" (
-  rows: List<(Place, TimeOfDay)>,
+  rows: List<(DayOfMonth, TimeOfDay)>,
   prefix: DayPrefix,
   is_time_first: Bool,
 ) {
@@ -530,11 +555,6 @@ test "a Time column with no dates changes nothing beside a Day column of ISO dat
   }
 
   expect reading(timed) == reading(plain)
-}
-
-table DayPrefix | written: Str {
-  extended      | "2025-01-0"
-  basic         | "2025010"
 }
 
 test "Time is kept if it has an ISO date, or if Day has none" {
@@ -575,7 +595,7 @@ fn clashes(one: Price, other: Price) -> Bool {
 
 test "a file is refused at the first chosen cell whose unit clashes with one above it, and only then" (
   usual: [Price; 4],
-  changes: List<(Place, Column, Price)>,
+  changes: List<(RowIndex, Column, Price)>,
   is_newest_first: Bool,
 ) {
   var rows = List.filled(6, usual)
@@ -599,8 +619,6 @@ test "a file is refused at the first chosen cell whose unit clashes with one abo
     expect read_sheet(text, choice) fails :too_few_rows
   }
 }
-
-const needs_names = "the file needs a row of names"
 
 test "no row of numbers is taken for the names, however it's written" (
   rows: List<[Amount; 3]>,
@@ -640,8 +658,10 @@ table Layout | header: Str  | before: Str {
   no_header  | "7,DATE"     | "7"
 }
 
+type MonthOfYear = Int where 1 <= it <= 4
+
 test "dates in a given order count as ISO ones in every rule" (
-  rows: List<(Place, Reading, Bool)>,
+  rows: List<(DayOfMonth, MonthOfYear, Bool)>,
   layout: Layout,
   is_newest_first: Bool,
 ) {
@@ -651,8 +671,8 @@ test "dates in a given order count as ISO ones in every rule" (
   var plain = "{layout.header.replace("DATE", "2025-02-09")},{names}"
   for index, (day, month, is_padded) in rows {
     zero = if is_padded { "0" } else { "" }
-    written.add("\n{layout.before},{zero}{day}/{month + 1}/2025,{index},0,0")
-    plain.add("\n{layout.before},2025-0{month + 1}-0{day},{index},0,0")
+    written.add("\n{layout.before},{zero}{day}/{month}/2025,{index},0,0")
+    plain.add("\n{layout.before},2025-0{month}-0{day},{index},0,0")
   }
 
   // Where the dates repeat too often to be found, some other text is refused either way.
@@ -661,8 +681,6 @@ test "dates in a given order count as ISO ones in every rule" (
     expect reading(written, ordered) == reading(plain, iso)
   }
 }
-
-const date_advice = "can't be read as a date. Give the order of its numbers with --date-order, or another column with --date"
 
 test "where dates are needed, the first row with a value and no date is refused" {
   choice = Choice { order: :dmy, is_newest_first: each(false, true) }
@@ -722,19 +740,10 @@ test "a date only has to fit in a period if it's in the span, and has a value" {
 }
 
 // There are few counts, so that a wrong separator often fits too.
-data Clutter { dialect: Dialect, count: Reading }
+data Clutter { dialect: Dialect, count: ClutterCount }
+type ClutterCount = Int where 0 <= it <= 3
 
 fn Clutter.after(self, word: Str) -> Text { word + "{@dialect.separator}x".repeat(@count) }
-
-fn Dialect.line(self, cells: [Text], quotes_all: Bool = false) -> Text {
-  cells
-    .map(cell => if quotes_all or cell.contains(@separator) { "\"{cell}\"" } else { copy cell })
-    .join(@separator)
-}
-
-// Its name is followed by `length` cells.
-data SummaryRow { place: Place, name: Summary, length: Length, figure: Reading }
-type Length = Int where 0 <= it <= 8
 
 test "a good file is walked, whatever separators are in its names, cells and summary rows" (
   dialect: Dialect,
@@ -756,7 +765,7 @@ test "a good file is walked, whatever separators are in its names, cells and sum
 
   for summary in summaries {
     figures = List.filled(summary.length, copy ["", "6", "6,0", "a;b|c"][summary.figure])
-    lines.insert(summary.place - 1, dialect.line([copy summary.name.written] + figures))
+    lines.insert(summary.row - 1, dialect.line([copy summary.name.written] + figures))
   }
 
   lines.insert(0, dialect.line(["Month"] + names + ["Tags"], quotes_names))
@@ -809,21 +818,13 @@ table Answer | written: Str {
   march      | "2025-03"
 }
 
-table Question | written: Str {
-  unnamed      | ""
-  plain        | "Q"
-  day          | "Day"
-  time         | "Time"
-  month        | "Month"
-}
-
 test "no column that would be guessed as the dates is ruled out beforehand" (
-  questions: [Question; 4],
+  names: [Heading; 4],
   rows: [[Answer; 4]?; 4],
   named: Column?,
 ) {
   grid = Grid {
-    header: Frozen.of(questions.map(question => copy question.written)),
+    header: Frozen.of(names.map(name => copy name.written)),
     records: rows.filter_map(row => row).map(row => Frozen.of(Record {
       line: 0,
       cells: row.map(answer => copy answer.written),
@@ -837,7 +838,7 @@ test "no column that would be guessed as the dates is ruled out beforehand" (
   taken: List<Int> = if named is some(column) { [column] } else { [] }
   (free, dates) = (grid.free_columns(taken), grid.guess_date_column(taken))
   for at, column in free {
-    if dates == column or (dates is none and questions[column] == :unnamed) {
+    if dates == column or (dates is none and names[column] == :unnamed) {
       expect grid.may_be_dated_by(column, free[..at])
     }
 
