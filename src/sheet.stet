@@ -1,4 +1,7 @@
 // Takes three columns and their dates from a CSV.
+part sheet/steps
+part sheet/messages
+
 import big { Integer }
 import csv
 import unicode
@@ -23,29 +26,7 @@ pub data Sheet {
   doubt: Doubt? = none,
 } where names.size == 3, rows.size >= 2, dates.size == rows.size, divisor.sign() > 0
 
-// Why the rows may not be in the order that they happened.
-pub type Doubt =
-  | reversed
-  | sorted(line: Int, date: Text)
-  | unsorted(line: Int, date: Text)
-  | no_iso_dates
-
-pub fn Doubt.message(self) -> Text {
-  match self {
-    :reversed =>
-      "the file was taken as newest first, equal dates included. If that's wrong, see --no-sort"
-    :sorted(line, date) => "line {line}: \"{date}\" is out of order, so the rows were sorted by date. If that's wrong, see --newest-first and --no-sort"
-    :unsorted(line, date) => "line {line}: \"{date}\" isn't an ISO date, so no rows were sorted"
-    :no_iso_dates => "no date is an ISO one, so the rows keep the file's order. If that's wrong, see --date-order and --newest-first"
-  }
-}
-
 pub fn Sheet.name(self, dog: Dog) -> Str { @names[Int(dog)] }
-
-pub fn Sheet.describe_columns(self) -> Text {
-  dating = if @dated_by is some(column) { "dated by {column}" } else { "in numbered rows" }
-  "walking {@name(:first)}, {@name(:second)} and {@name(:third)}, {dating}"
-}
 
 // It's rounded to a whole 10 ^ `exponent`, so it's only for writing. Compare and draw the rows.
 pub fn Sheet.value(self, row: Int, dog: Dog) -> Number {
@@ -69,49 +50,6 @@ pub fn Choice.leaves_a_guess(self) -> Bool { @columns.is_empty() or @date is non
 
 fn Choice.needs_dates(self) -> Bool {
   @order is not none or @span is not none or @gathering is not none
-}
-
-fn Choice.shortage(self) -> Problem {
-  if @gathering is none and @span is none { return :too_few_rows }
-  :too_few_steps(@gathering?.period, @span is not none)
-}
-
-pub type Problem =
-  | bad_csv(csv.ParseError)
-  | no_names
-  | no_such_column(name: Text, header: List<Text>)
-  | repeated_column(name: Text)
-  | too_few_columns
-  | too_few_rows
-  | too_few_steps(period: Period?, is_cut: Bool)
-  | no_dates
-  | not_a_date(line: Int, cell: Text)
-  | outlasts_period(line: Int, date: Text, period: Period)
-  | not_a_number(line: Int, column: Text, cell: Text)
-  | mixed_units(line: Int, column: Text, cell: Text)
-  | unclear_mark(line: Int, column: Text, cell: Text)
-
-pub fn Problem.message(self) -> Text {
-  match self {
-    :bad_csv(error) => "{error}"
-    :no_names => "the file needs a row of names, but its first row has only numbers and dates. If those are the names, name three columns"
-    :no_such_column(name, header) =>
-      "no column is called \"{name}\". There are: {header.join(", ")}"
-    :repeated_column(name) => "\"{name}\" was chosen twice, and a dog can't race itself"
-    :too_few_columns => "three columns of numbers are needed, under a row of names"
-    :too_few_rows => "a walk needs at least two rows with all three values"
-    :too_few_steps(period, is_cut) => {
-      within = if is_cut { ", within --from and --to" } else { "" }
-      "a walk needs at least two {period?.name else "row"}s with all three values{within}"
-    }
-    :no_dates => "no column of dates was found. Name one with --date"
-    :not_a_date(line, cell) => "line {line}: \"{cell}\" can't be read as a date. Give the order of its numbers with --date-order, or another column with --date"
-    :outlasts_period(line, date, period) => "line {line}: \"{date}\" doesn't fit inside one {period.name}. Choose a longer period for --by"
-    :not_a_number(line, column, cell) => "line {line}: \"{cell}\" under {column} isn't a number"
-    :mixed_units(line, column, cell) =>
-      "line {line}: \"{cell}\" under {column} isn't in the same unit as a cell above it"
-    :unclear_mark(line, column, cell) => "line {line}: \"{cell}\" under {column} can be read in two ways. Add --decimal point or --decimal comma"
-  }
 }
 
 // A ragged record's cells have been cut or padded to fit the header.
@@ -469,27 +407,6 @@ fn Entry.is_in(self, span: Days?) -> Bool {
 
 fn Entry.filled(self) -> Int { @numbers.count(number => number is not none) }
 
-fn Entry.values(self, exponent: Int) -> Values {
-  [some(first), some(second), some(third)] = @numbers else panic("the row is whole")
-  Values {
-    first: first.in_units(exponent),
-    second: second.in_units(exponent),
-    third: third.in_units(exponent),
-  }
-}
-
-// The largest unit, up to 1, in which all of their numbers are whole.
-fn common_exponent(entries: [Entry]) -> Int {
-  var exponent = 0
-  for entry in entries {
-    for number in entry.numbers {
-      if number is some(filled) { exponent = min(exponent, filled.exponent) }
-    }
-  }
-
-  exponent
-}
-
 // A missing value is none. `units` has one for each of `columns`.
 fn Grid.numbers_in(
   self,
@@ -552,38 +469,6 @@ fn sort_by_date(edit entries: List<Entry>, is_reversed_already: Bool) -> Doubt? 
   doubt = Doubt.sorted(entries[early].line, entries[early].date)
   entries.sort_by(entry => entry.time())
   if is_backward { none } else { doubt }
-}
-
-fn Entry.days(self) -> Days { written_days(@date) else panic("every date was read") }
-
-fn Entry.row(self, exponent: Int) -> Row {
-  [first, second, third] = @numbers
-  Row {
-    day: @days().first,
-    cells: [first?.in_units(exponent), second?.in_units(exponent), third?.in_units(exponent)],
-  }
-}
-
-fn check_fit(entries: [Entry], period: Period) {
-  misfits = entries.filter(entry => not period.can_hold(entry.days()))
-  if misfits.min_by(entry => entry.line) is some(first) {
-    fail Problem.outlasts_period(first.line, first.date, period)
-  }
-}
-
-// Cuts the rows to the span, and then gathers them. Also returns the exponent of their unit.
-fn steps_of(take entries: List<Entry>, choice: Choice) -> (Steps, Int) {
-  file_exponent = common_exponent(entries)
-  entries.retain(entry => entry.is_in(choice.span))
-  gathering = choice.gathering else {
-    exponent = common_exponent(entries)
-    dates = entries.map(entry => copy entry.date)
-    return (Steps { dates, rows: entries.map(entry => entry.values(exponent)) }, exponent)
-  }
-
-  check_fit(entries, gathering.period)
-  exponent = file_exponent - gathering.measure.extra_places
-  (gather(entries.map(entry => entry.row(exponent)), gathering), exponent)
 }
 
 pub fn read_sheet(text: Str, choice: Choice) -> Sheet {

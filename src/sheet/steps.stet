@@ -1,0 +1,55 @@
+// Cuts the entries to the span, and makes a step of each one, or of each period.
+part of sheet
+
+// The largest unit, up to 1, in which all of their numbers are whole.
+fn common_exponent(entries: [Entry]) -> Int {
+  var exponent = 0
+  for entry in entries {
+    for number in entry.numbers {
+      if number is some(filled) { exponent = min(exponent, filled.exponent) }
+    }
+  }
+
+  exponent
+}
+
+fn Entry.values(self, exponent: Int) -> Values {
+  [some(first), some(second), some(third)] = @numbers else panic("the row is whole")
+  Values {
+    first: first.in_units(exponent),
+    second: second.in_units(exponent),
+    third: third.in_units(exponent),
+  }
+}
+
+fn Entry.days(self) -> Days { written_days(@date) else panic("every date was read") }
+
+fn Entry.row(self, exponent: Int) -> Row {
+  [first, second, third] = @numbers
+  Row {
+    day: @days().first,
+    cells: [first?.in_units(exponent), second?.in_units(exponent), third?.in_units(exponent)],
+  }
+}
+
+fn check_fit(entries: [Entry], period: Period) {
+  misfits = entries.filter(entry => not period.can_hold(entry.days()))
+  if misfits.min_by(entry => entry.line) is some(first) {
+    fail Problem.outlasts_period(first.line, first.date, period)
+  }
+}
+
+// Cuts the rows to the span, and then gathers them. Also returns the exponent of their unit.
+fn steps_of(take entries: List<Entry>, choice: Choice) -> (Steps, Int) {
+  file_exponent = common_exponent(entries)
+  entries.retain(entry => entry.is_in(choice.span))
+  gathering = choice.gathering else {
+    exponent = common_exponent(entries)
+    dates = entries.map(entry => copy entry.date)
+    return (Steps { dates, rows: entries.map(entry => entry.values(exponent)) }, exponent)
+  }
+
+  check_fit(entries, gathering.period)
+  exponent = file_exponent - gathering.measure.extra_places
+  (gather(entries.map(entry => entry.row(exponent)), gathering), exponent)
+}
