@@ -1,4 +1,6 @@
 // Takes three columns and their dates from a CSV.
+part sheet/decimal_mark
+part sheet/entries
 part sheet/order
 part sheet/steps
 part sheet/messages
@@ -196,33 +198,6 @@ fn is_missing(cell: Str) -> Bool {
   ["", "na", "n/a", "nan", "null"].any(word => cell.equals_no_case_ascii(word))
 }
 
-fn Grid.decimal_mark(self, columns: [Int]) -> DecimalMark {
-  if @mark is some(mark) { return mark }
-  has_comma = @separator == ';'
-    and @records.any(record => columns.any(column => record.cells[column].has(',')))
-  if has_comma { :comma } else { :point }
-}
-
-// Unless commas separate the cells, 1.200 and 1,200 may each be above a thousand or below two.
-// Fails if there's such a cell, and no other that shows which mark is meant.
-fn Grid.check_mark_is_clear(self, columns: [Int]) {
-  if @mark is not none or @separator == ',' { return }
-  var doubt: Problem? = none
-  for record in @records {
-    for column in columns {
-      cell = record.cells[column]
-      if is_missing(cell) { continue }
-      with_point = read_number(cell, :point) else return
-      with_comma = read_number(cell, :comma) else return
-      if doubt is none and with_point != with_comma {
-        doubt = Problem.unclear_mark(record.line, @header[column], cell)
-      }
-    }
-  }
-
-  if doubt is some(problem) { fail problem }
-}
-
 // Most of the cells decide, so that one typing mistake is reported and doesn't disqualify a column.
 fn Grid.holds_numbers(self, column: Int) -> Bool {
   mark = @decimal_mark([column])
@@ -397,39 +372,6 @@ fn Grid.named_columns(self, names: [Text]) -> List<Int> {
   }
 
   columns
-}
-
-data Entry { line: Int, date: Text, instant: Instant?, numbers: [Number?; 3] }
-
-fn Entry.is_in(self, span: Days?) -> Bool {
-  limits = span else return true
-  written_days(@date) is some(days) and days.is_within(limits)
-}
-
-fn Entry.filled(self) -> Int { @numbers.count(number => number is not none) }
-
-// A missing value is none. `units` has one for each of `columns`.
-fn Grid.numbers_in(
-  self,
-  record: Record,
-  columns: [Int],
-  mark: DecimalMark,
-  edit units: [Unit],
-) -> [Number?; 3] {
-  var numbers: [Number?; 3] = [none, none, none]
-  for at, column in columns {
-    cell = record.cells[column]
-    if is_missing(cell) { continue }
-    number =
-      read_number(cell, mark) else fail Problem.not_a_number(record.line, @header[column], cell)
-    if not units[at].admit(cell, number) {
-      fail Problem.mixed_units(record.line, @header[column], cell)
-    }
-
-    numbers[at] = number
-  }
-
-  numbers
 }
 
 pub fn read_sheet(text: Str, choice: Choice) -> Sheet {

@@ -141,12 +141,6 @@ test "a spreadsheet's exports are understood" {
   expect reading("t\ta\tb\tc\n1\t1.5\t2\t3\n2\t4\t5\t6") == "a b c | 1: 1.5 2 3 | 2: 4 5 6"
 }
 
-test "a row with a missing value is left out and remembered" {
-  text = "a,b,c,d\n1,2,3,\n4,,6,0\n7,NA,9,0\n1,1,1,0"
-  expect reading(text) == "a b c | row 1: 1 2 3 | row 4: 1 1 1"
-  expect read_sheet(text, Choice {}).incomplete_lines == [3, 4]
-}
-
 test "a mistake is refused, and named" {
   expect reading("a,b,c,d\n1,2,3,4\n1,2O,3,4\n1,2,3,4") == "line 3: \"2O\" under b isn't a number"
   expect reading("a,b,c\n1,2,3\n4,5,6", Choice { columns: ["a", "b", "x"] })
@@ -184,137 +178,6 @@ test "damage never makes the reader panic" (position: u8, replacement: Text) {
   text = "date,a,b,c\n2024-01,1,\"2,000\",3\n2024-02,4.5,-5,6e1\n2024-03,,8,9\n"
   at = Int(position) % text.size
   _ = reading("{text[..at]}{replacement}{text[at + 1..]}")
-}
-
-type Cell = amount(Amount) | missing(Gap) | mistake(Mistake)
-
-table Gap | written: Str {
-  blank   | ""
-  na      | "NA"
-  slashed | "n/a"
-  nan     | "NaN"
-  null    | "null"
-}
-
-table Mistake | written: Str {
-  letter      | "2O"
-  dash        | "-"
-  range       | "1-2"
-  marks       | "1.2,3.4"
-}
-
-// Most cells are amounts, so that most sheets are read to their end.
-data Line { amounts: [Amount; 4], oddity: (Column, Cell)? }
-
-fn Line.cell(self, column: Int) -> Cell {
-  if @oddity is some((at, cell)) and at == column { cell } else { :amount(@amounts[column]) }
-}
-
-fn csv_of(lines: [Line], signs: [Sign; 4], dialect: Dialect) -> Text {
-  var text = headings.join(dialect.separator)
-  for line in lines {
-    cells = List.filled_by(4, column => match line.cell(column) {
-      :amount(amount) => amount.written(dialect.mark, signs[column])
-      :missing(gap) => copy gap.written
-      :mistake(mistake) => copy mistake.written
-    })
-
-    text.add("\n{dialect.line(cells)}")
-  }
-
-  text
-}
-
-test "each chosen cell is read exactly, left out or refused with its line" (
-  lines: List<Line>,
-  signs: [Sign; 4],
-  dialect: Dialect,
-  first: Column,
-  is_backward: Bool,
-) {
-  columns = [0, 1, 2].map(dog => (first + if is_backward { -dog } else { dog }).floor_mod(4))
-  choice = Choice { columns: columns.map(column => copy headings[column]) }
-  text = csv_of(lines, signs, dialect)
-  var rows = List<List<Int>>(), left_out = List<Int>()
-  for index, line in lines {
-    var row = List<Int>()
-    for column in columns {
-      if line.cell(column) is :amount(amount) { row.push(Int(amount.cents)) }
-      if line.cell(column) is :mistake(mistake) and lines.size >= 2 {
-        expect reading(text, choice)
-          == "line {index + 2}: \"{mistake.written}\" under {headings[column]} isn't a number"
-        return
-      }
-    }
-
-    if row.size == 3 { rows.push(row) } else { left_out.push(index + 2) }
-  }
-
-  if rows.size < 2 {
-    expect read_sheet(text, choice) fails :too_few_rows
-    return
-  }
-
-  sheet = read_sheet(text, choice)
-  expect sheet.names == choice.columns and sheet.incomplete_lines == left_out
-  expect sheet.rows.size == rows.size
-  for at, row in rows {
-    for dog in Dog.all {
-      expect sheet.value(at, dog).in_units(-9).to_int() == row[Int(dog)] * 10_000_000
-    }
-  }
-}
-
-test "a mistake's line counts blank lines, and the lines inside a quoted cell" {
-  expect reading("note,a,b,c\n\"two\nlines\",1,2,3\n\nx,4,5,6\ny,7,8,nine")
-    == "line 6: \"nine\" under c isn't a number"
-}
-
-test "with semicolons, the point is the decimal mark until a chosen cell has a comma" {
-  expect reading("t;a;b;c\n1,5;1.200;2;3\n2;4;5;6.5") == "a b c | 1,5: 1.2 2 3 | 2: 4 5 6.5"
-  expect reading("t;a;b;c\n1;1.200;2;3\n2;4;5;6,5") == "a b c | 1: 1,200 2 3 | 2: 4 5 6.5"
-  expect reading("t;a;b;c\n1;1.5;2;3\n2;4;5;6,5") == "line 2: \"1.5\" under a isn't a number"
-}
-
-test "a German 1.200 isn't taken for 1.2" {
-  text = "Monat;Miete;Gas;Strom\n2025-01;1.200;900;300\n2025-02;950;900;300"
-  expect reading(text)
-    == "line 2: \"1.200\" under Miete can be read in two ways. Add --decimal point or --decimal comma"
-  expect reading(text, Choice { mark: :comma })
-    == "Miete Gas Strom | 2025-01: 1,200 900 300 | 2025-02: 950 900 300"
-}
-
-test "between commas, the point is the decimal mark unless the other is asked for" {
-  text = "a,b,c\n1.200,\"1,200\",3\n4,5,6"
-  expect reading(text) == "a b c | row 1: 1.2 1,200 3 | row 2: 4 5 6"
-  expect reading(text, Choice { mark: :comma }) == "a b c | row 1: 1,200 1.2 3 | row 2: 4 5 6"
-}
-
-// A number with up to three decimal places, which can look like thousands.
-data Quantity { digits: Digits, places: Places, is_grouped: Bool }
-type Digits = Int where 0 <= it <= 2500
-type Places = Int where 0 <= it <= 3
-
-fn Quantity.thousandths(self) -> Int { @digits * 10.pow(3 - @places) }
-
-fn Quantity.written(self, mark: DecimalMark) -> Text {
-  (point, between) = if mark == :point { (".", ",") } else { (",", ".") }
-  unit = 10.pow(@places)
-  whole = (@digits / unit).with_commas().replace(",", if @is_grouped { between } else { "" })
-  if @places == 0 { whole } else { "{whole}{point}{(@digits % unit).zero_pad(@places)}" }
-}
-
-test "whichever mark a file uses, its numbers are read as they were meant, or refused until it's named" (
-  one: Quantity,
-  other: Quantity,
-  mark: DecimalMark,
-) {
-  text =
-    "a;b;c\n{one.written(mark)};0;0\n0;0;{other.written(mark)}".replace(";", each(";", "\t", "|"))
-  choice = Choice { columns: ["a", "b", "c"] }
-  sheet = read_sheet(text, choice) catch _ { read_sheet(text, Choice { ..choice, mark }) }
-  expect sheet.value(0, :first).in_units(-3).to_int() == one.thousandths()
-  expect sheet.value(1, :third).in_units(-3).to_int() == other.thousandths()
 }
 
 test "daytime electricity isn't taken for the date" {
@@ -507,57 +370,6 @@ test "Time is kept if it has an ISO date, or if Day has none" {
     == "a b c | {early}: 1 2 3 | {late}: 4 5 6"
 }
 
-table Price   | written: Str | sign: Str {
-  bare        | "0.45"       | ""
-  bare_debt   | "(7)"        | ""
-  zero        | "0"          | ""
-  minus_zero  | "-0.00"      | ""
-  percent     | "40%"        | "%"
-  no_percent  | "0 %"        | "%"
-  dollars     | "-$5"        | "$"
-  dollar_debt | "($5)"       | "$"
-  pound_debt  | "£ (5)"      | "£"
-  fall        | "(5)%"       | "%"
-  no_pounds   | "£0"         | "£"
-  euros       | "5 €"        | "€"
-  yen         | "¥-5"        | "¥"
-  rupees      | "₹5"         | "₹"
-  unknown     | "NA"         | ""
-}
-
-fn clashes(one: Price, other: Price) -> Bool {
-  (one.sign != "" and other.sign != "" and one.sign != other.sign)
-    or (one.sign == "%" and other is :bare | :bare_debt)
-    or (other.sign == "%" and one is :bare | :bare_debt)
-}
-
-test "a file is refused at the first chosen cell whose unit clashes with one above it, and only then" (
-  usual: [Price; 4],
-  changes: List<(RowIndex, Column, Price)>,
-  is_newest_first: Bool,
-) {
-  var rows = List.filled(6, usual)
-  for (row, column, price) in changes { rows[row][column] = price }
-  text = "a,b,c,d\n" + rows.map(row => row.map(price => copy price.written).join(",")).join("\n")
-  choice = Choice { columns: ["a", "b", "c"], is_newest_first }
-  for at, row in rows {
-    for column in 0..3 {
-      if rows[..at].any(above => clashes(above[column], row[column])) {
-        expect reading(text, choice)
-          == "line {at + 2}: \"{row[column].written}\" under {headings[column]} isn't in the same unit as a cell above it"
-        return
-      }
-    }
-  }
-
-  whole_rows = rows.count(row => not row[..3].has(:unknown))
-  if whole_rows >= 2 {
-    expect read_sheet(text, choice).rows.size == whole_rows
-  } else {
-    expect read_sheet(text, choice) fails :too_few_rows
-  }
-}
-
 test "no row of numbers is taken for the names, however it's written" (
   rows: List<[Amount; 3]>,
   stamp: Stamp?,
@@ -584,17 +396,6 @@ test "numbers are names if three columns are named, or if one cell is neither a 
     == "2025 2023 2024 | row 1: 3 1 2 | row 2: 6 4 5"
   expect reading("{each("", "Step")},2023,2024,2025{rows}").starts_with("2023 2024 2025 | ")
   expect reading("0,2023,2024,2025{rows}", Choice { date: "0" }).starts_with(needs_names)
-}
-
-test "where dates are needed, the first row with a value and no date is refused" {
-  choice = Choice { order: :dmy, is_newest_first: each(false, true) }
-  (date, values) =
-    (each("", "NA", "31/02/2025", "2025-02-30", "1/2/25", "Jan"), each("1,2,3", ",,3"))
-  text = "Date,a,b,c\n2025-01-01,1,2,3\nnote,,NA,\nTotal,1,2,3\n2025-01-02,4,5,6"
-  expect reading(text, choice) == "a b c | 2025-01-01: 1 2 3 | 2025-01-02: 4 5 6"
-  expect reading("{text}\n{date},{values}\nlater,1,2,3", choice)
-    == "line 6: \"{date}\" {date_advice}"
-  expect read_sheet("a,b,c\n1,2,3\n4,5,6", choice) fails :no_dates
 }
 
 // There are few counts, so that a wrong separator often fits too.
