@@ -1,4 +1,6 @@
 // Takes three columns and their dates from a CSV.
+part sheet/columns
+part sheet/date_column
 part sheet/decimal_mark
 part sheet/entries
 part sheet/order
@@ -198,106 +200,6 @@ fn is_missing(cell: Str) -> Bool {
   ["", "na", "n/a", "nan", "null"].any(word => cell.equals_no_case_ascii(word))
 }
 
-// Most of the cells decide, so that one typing mistake is reported and doesn't disqualify a column.
-fn Grid.holds_numbers(self, column: Int) -> Bool {
-  mark = @decimal_mark([column])
-  var majority = 0
-  for at, record in @records {
-    if majority.abs() > @records.size - at { break }  // The rest can't turn it.
-    cell = record.cells[column]
-    if not is_missing(cell) {
-      majority += if read_number(cell, mark) is none { -1 } else { 1 }
-    }
-  }
-
-  majority > 0
-}
-
-fn Grid.holds_text(self, column: Int) -> Bool {
-  @records.any(record => not is_missing(record.cells[column])) and not @holds_numbers(column)
-}
-
-fn Grid.find_column(self, name: Str) -> Int? {
-  @header.find_where(heading => heading == name)
-    else @header.find_where(heading => unicode.equals_no_case(heading, name))
-}
-
-fn Grid.column_called(self, name: Str) -> Int {
-  @find_column(name) else fail Problem.no_such_column(name, @header)
-}
-
-fn Grid.name_or_place(self, column: Int) -> Text {
-  if @header[column].is_empty() { "column {column + 1}" } else { @header[column] }
-}
-
-const time_headings: [Str; 11] = [
-  "date", "time", "timestamp", "year", "quarter", "month", "week", "day", "period", "step", "t",
-]
-
-fn is_time_heading(heading: Str) -> Bool {
-  time_headings.any(word => heading.equals_no_case_ascii(word))
-}
-
-// Whether most rows have an ISO date of their own here, which can't be just a number.
-fn Grid.holds_dates(self, column: Int) -> Bool {
-  var dates = Set<Text>()
-  for at, record in @records {
-    if 2 * (at - dates.size) >= @records.size { return false }  // Half have had none.
-    cell = @date_in(record, column)
-    if cell.to_int() is none and instant_of(cell) is not none { dates.add(cell) }
-  }
-
-  2 * dates.size > @records.size
-}
-
-// A bare 2300 may be a time or an amount, though ISO would read it as a year.
-fn is_plain_date(cell: Str) -> Bool {
-  (cell.to_int() is none or cell.size == "20250101".size) and instant_of(cell) is not none
-}
-
-// Whether it's called Day, and most of its cells are ISO dates, which may repeat.
-fn Grid.is_day_of_dates(self, column: Int) -> Bool {
-  @header[column].equals_no_case_ascii("day")
-    and 2 * @records.count(record => is_plain_date(@date_in(record, column)))
-      > @records.count(record => not is_missing(record.cells[column]))
-}
-
-fn Grid.free_columns(self, taken: [Int]) -> List<Int> {
-  List.filled_by(@header.size, column => column).filter(column => not taken.has(column))
-}
-
-// A column that's named like a time, or else one of ISO dates, or else the first one of text.
-fn Grid.guess_date_column(self, taken: [Int]) -> Int? {
-  free = @free_columns(taken)
-  for heading in time_headings {
-    if free.first_where(column => @header[column].equals_no_case_ascii(heading)) is some(found) {
-      // Numbers under Day or T may be daytime electricity or a temperature.
-      may_be_amounts = heading != "date" and heading != "year" and @holds_numbers(found)
-      if may_be_amounts and free.first_where(column => @holds_dates(column)) is some(dates) {
-        return dates
-      }
-
-      if heading == "time" and not @records.any(record => is_plain_date(@date_in(record, found))) {
-        return free.first_where(column => @is_day_of_dates(column)) else found
-      }
-
-      return found
-    }
-  }
-
-  free.first_where(column => @holds_dates(column))
-    else free.first_where(column => @holds_text(column))
-}
-
-// Rules out most columns as the dates without reading the whole grid, as guessing them would. The
-// free columns to its left are searched from the nearest, so that a wide file's ratings rule each
-// other out.
-fn Grid.may_be_dated_by(self, column: Int, to_its_left: [Int]) -> Bool {
-  if is_time_heading(@header[column]) or @holds_dates(column) { return true }
-  (@header[column].is_empty() or @holds_text(column))
-    and to_its_left.last_where(other => @holds_text(other)) is none
-}
-
 fn Grid.names_summaries(self, column: Int) -> Bool {
   @records.any(record => names_a_summary(record.cells[column]))
 }
@@ -349,29 +251,6 @@ fn Grid.remove_summaries(edit self, date_column: Int?, taken: [Int]) -> List<Int
   }
 
   lines.sorted()
-}
-
-// A column with no name is usually a spreadsheet's row numbers.
-fn Grid.guess_value_columns(self, date_column: Int?) -> List<Int> {
-  var columns = List<Int>()
-  for column, heading in @header {
-    is_time = column == date_column or is_time_heading(heading)
-    if not is_time and not heading.is_empty() and @holds_numbers(column) { columns.push(column) }
-    if columns.size == 3 { return columns }
-  }
-
-  fail Problem.too_few_columns
-}
-
-fn Grid.named_columns(self, names: [Text]) -> List<Int> {
-  var columns = List<Int>()
-  for name in names {
-    column = @column_called(name)
-    if columns.has(column) { fail Problem.repeated_column(name) }
-    columns.push(column)
-  }
-
-  columns
 }
 
 pub fn read_sheet(text: Str, choice: Choice) -> Sheet {
