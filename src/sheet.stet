@@ -1,4 +1,6 @@
 // Takes three columns and their dates from a CSV.
+part sheet/grid
+part sheet/separator
 part sheet/summaries
 part sheet/columns
 part sheet/date_column
@@ -56,140 +58,6 @@ pub fn Choice.leaves_a_guess(self) -> Bool { @columns.is_empty() or @date is non
 
 fn Choice.needs_dates(self) -> Bool {
   @order is not none or @span is not none or @gathering is not none
-}
-
-// A ragged record's cells have been cut or padded to fit the header.
-data Record { line: Int, cells: List<Text>, is_ragged: Bool }
-
-fn Record.miscount(self) -> csv.ParseError {
-  csv.ParseError { line: @line, kind: :wrong_cell_count }
-}
-
-// A copy shares its names and records, since one is made for each column that may name summaries.
-data Grid {
-  header: Frozen<List<Text>>,
-  records: List<Frozen<Record>>,
-  separator: csv.Separator,
-  mark: DecimalMark?,
-  order: DateOrder?,
-}
-
-fn Grid.date_in(self, record: Record, column: Int) -> Text { as_iso(record.cells[column], @order) }
-
-// Unless it's given, the decimal mark isn't known yet, so either will do.
-fn is_data(cell: Str, mark: DecimalMark?) -> Bool {
-  read_number(cell, mark else :point) is not none
-    or read_number(cell, mark else :comma) is not none
-    or instant_of(cell) is not none
-}
-
-// The file as strict CSV, if this is its separator.
-data Source { text: Text, separator: csv.Separator }
-
-fn Source.new(text: Str, separator: csv.Separator) -> Source {
-  leniency = csv.Leniency { trim_around_quotes: true, allow_lone_cr: true }
-  Source { text: csv.repair(text, separator, leniency), separator }
-}
-
-// It's empty if the first row can't be split this way.
-fn Source.names(self) -> List<Text> {
-  var reader = csv.reader(@text, @separator)
-  _ = reader.next() catch _ { return [] }
-  reader.row
-}
-
-// A grid with the names, and no records yet.
-fn Grid.new(source: Source, choice: Choice) -> Grid {
-  header = Frozen.of(source.names().map(name => copy unicode.trim(name)))
-  Grid { header, records: [], separator: source.separator, mark: choice.mark, order: choice.order }
-}
-
-// If it fails, the records before the faulty one are kept.
-fn Grid.read_records(edit self, source: Source) {
-  var reader = csv.reader(source.text, source.separator)
-  _ = reader.next()
-  while reader.next() {
-    record = Record {
-      line: reader.line,
-      cells: List.filled_by(
-        @header.size,
-        column => copy unicode.trim(reader.row.get(column) else ""),
-      ),
-      is_ragged: reader.row.size != @header.size,
-    }
-
-    if record.is_ragged and not record.cells.any(cell => names_a_summary(cell)) {
-      fail record.miscount()
-    }
-
-    @records.push(Frozen.of(record))
-  }
-}
-
-// A comma between two digits may be a decimal one, so it doesn't make another name here.
-fn Source.width(self) -> Int {
-  names = @names()
-  var width = names.size
-  if @separator != ',' { return width }
-  for at in 1..names.size {
-    if names[at - 1].bytes.last()?.is_digit() == true and names[at].get(0)?.is_digit() == true {
-      width -= 1
-    }
-  }
-
-  width
-}
-
-// Whether the separator fits, and whether it gives three columns of numbers.
-fn Source.merits(self, choice: Choice) -> (Bool, Bool) {
-  var grid = Grid(self, choice)
-  fits = {
-    grid.read_records(self)
-    named = choice.columns.filter_map(name => grid.find_column(name))
-    named_date = if choice.date is some(name) { grid.find_column(name) } else { none }
-    _ = grid.remove_summaries(named_date, named)
-    true
-  } catch _ {
-    false
-  }
-
-  (fits, grid.free_columns([]).count(column => grid.holds_numbers(column)) >= 3)
-}
-
-// Of two that give as many names, the earlier one is tried first.
-const separators: [csv.Separator; 4] = ['\t', ';', ',', '|']
-
-fn choose_source(text: Str, choice: Choice) -> Source {
-  var sources =
-    separators.filter(separator => text.has(separator)).map(separator => Source(text, separator))
-  sources.retain(source => source.names().size >= 3)
-  if sources.size == 1 { return sources.remove(0) }
-  sources.sort_by(source => -source.width())
-  if sources.find_where(source => source.merits(choice) == (true, true)) is some(at) {
-    return sources.remove(at)
-  }
-
-  // The file is faulty, so what's left is to refuse it for the right fault.
-  sources.max_by(source => source.merits(choice)) else Source(text, csv.guess_separator(text))
-}
-
-fn read_grid(text: Str, choice: Choice) -> Grid {
-  source = choose_source(text, choice)
-  var grid = Grid(source, choice)
-  is_unnamed = choice.columns.is_empty()
-    and not grid.header.is_empty()
-    and grid.header.all(cell => is_data(as_iso(cell, choice.order), choice.mark))
-  if is_unnamed { fail Problem.no_names }
-
-  // A named reader refuses repeated names. It would refuse a short summary row too, so it stops
-  // here.
-  _ = csv.named_reader(source.text, source.separator)
-  grid.read_records(source)
-  grid
-}
-
-fn is_missing(cell: Str) -> Bool {
-  ["", "na", "n/a", "nan", "null"].any(word => cell.equals_no_case_ascii(word))
 }
 
 pub fn read_sheet(text: Str, choice: Choice) -> Sheet {
