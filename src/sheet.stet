@@ -1,6 +1,7 @@
-// Takes three columns and their dates from a CSV.
-part sheet/grid
+// Takes three columns and their dates from a CSV. `read_sheet` has the stages in order, and each
+// part does one of their jobs.
 part sheet/separator
+part sheet/grid
 part sheet/summaries
 part sheet/columns
 part sheet/date_column
@@ -60,56 +61,25 @@ fn Choice.needs_dates(self) -> Bool {
   @order is not none or @span is not none or @gathering is not none
 }
 
+// A file with several faults is refused for the one that the earliest stage finds.
 pub fn read_sheet(text: Str, choice: Choice) -> Sheet {
-  var grid = read_grid(text, choice) catch csv.ParseError(error) { fail Problem.bad_csv(error) }
-  if grid.records.size < 2 { fail Problem.too_few_rows }
-  named = grid.named_columns(choice.columns)
-  named_date: Int? = if choice.date is some(name) { grid.column_called(name) } else { none }
-  summary_lines = grid.remove_summaries(named_date, named)
-  if grid.records.size < 2 { fail Problem.too_few_rows }
-
-  date_column = named_date else grid.guess_date_column(named)
-  columns = if named.is_empty() { grid.guess_value_columns(date_column) } else { named }
-  if choice.needs_dates() and date_column is none { fail Problem.no_dates }
-  grid.check_mark_is_clear(columns)
-  mark = grid.decimal_mark(columns)
-
-  var entries = List<Entry>(), incomplete_lines = List<Int>()
-  var units = List.filled(columns.size, Unit {})
-  for index, record in grid.records {
-    numbers = grid.numbers_in(record, columns, mark, edit units)
-    date = if date_column is some(column) {
-      grid.date_in(record, column)
-    } else {
-      "row {index + 1}"
-    }
-
-    entry = Entry { line: record.line, instant: instant_of(date), date, numbers }
-    if choice.needs_dates() and entry.filled() > 0 and written_days(entry.date) is none {
-      fail Problem.not_a_date(entry.line, entry.date)
-    }
-
-    if choice.gathering is not none {
-      if entry.filled() > 0 { entries.push(entry) }
-    } else if entry.filled() == columns.size {
-      entries.push(entry)
-    } else if entry.is_in(choice.span) {
-      incomplete_lines.push(entry.line)
-    }
-  }
-
-  if entries.size < 2 { fail choice.shortage() }
-  if choice.is_newest_first { entries.reverse() }
-  may_sort = choice.may_sort and date_column is not none
-  doubt = if may_sort { sort_by_date(edit entries, choice.is_newest_first) } else { none }
+  var grid = read_grid(choose_separator(text, choice), choice)
+  grid.check_two_rows()
+  grid.check_named_columns(choice)
+  summary_lines = grid.remove_summaries(choice)
+  grid.check_two_rows()
+  columns = grid.choose_columns(choice)
+  mark = grid.settle_decimal_mark(columns.dogs)
+  var incomplete_lines = List<Int>()
+  var entries = grid.read_entries(columns, mark, choice, edit incomplete_lines)
+  doubt = put_in_order(edit entries, columns, choice)
   (steps, exponent) = steps_of(entries, choice)
-  if steps.rows.size < 2 { fail choice.shortage() }
   Sheet {
-    names: columns.map(column => copy grid.header[column]),
+    names: columns.dogs.map(column => copy grid.header[column]),
     dates: steps.dates,
     rows: steps.rows,
     exponent,
-    dated_by: date_column.map(column => grid.name_or_place(column)),
+    dated_by: columns.date.map(column => grid.name_or_place(column)),
     divisor: steps.divisor,
     incomplete_lines,
     summary_lines,

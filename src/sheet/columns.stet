@@ -1,6 +1,9 @@
 // Finds the columns that were named, and guesses the dogs' if they weren't.
 part of sheet
 
+// Where the dogs' values and the dates are.
+data Columns { dogs: List<Int>, date: Int? }
+
 fn Grid.find_column(self, name: Str) -> Int? {
   @header.find_where(heading => heading == name)
     else @header.find_where(heading => unicode.equals_no_case(heading, name))
@@ -10,15 +13,23 @@ fn Grid.column_called(self, name: Str) -> Int {
   @find_column(name) else fail Problem.no_such_column(name, @header)
 }
 
-fn Grid.named_columns(self, names: [Text]) -> List<Int> {
-  var columns = List<Int>()
-  for name in names {
+// Those that the choice names, leaving out any that the file doesn't have.
+fn Grid.named_columns(self, choice: Choice) -> Columns {
+  Columns {
+    dogs: choice.columns.filter_map(name => @find_column(name)),
+    date: if choice.date is some(name) { @find_column(name) } else { none },
+  }
+}
+
+fn Grid.check_named_columns(self, choice: Choice) {
+  var dogs = List<Int>()
+  for name in choice.columns {
     column = @column_called(name)
-    if columns.has(column) { fail Problem.repeated_column(name) }
-    columns.push(column)
+    if dogs.has(column) { fail Problem.repeated_column(name) }
+    dogs.push(column)
   }
 
-  columns
+  if choice.date is some(name) { _ = @column_called(name) }
 }
 
 fn Grid.name_or_place(self, column: Int) -> Text {
@@ -58,4 +69,13 @@ fn Grid.guess_value_columns(self, date_column: Int?) -> List<Int> {
   }
 
   fail Problem.too_few_columns
+}
+
+// Guesses those that weren't named.
+fn Grid.choose_columns(self, choice: Choice) -> Columns {
+  named = @named_columns(choice)
+  date = named.date else @guess_date_column(named.dogs)
+  dogs = if named.dogs.is_empty() { @guess_value_columns(date) } else { named.dogs }
+  if choice.needs_dates() and date is none { fail Problem.no_dates }
+  Columns { dogs, date }
 }

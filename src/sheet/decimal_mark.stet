@@ -27,3 +27,8 @@ fn Grid.check_mark_is_clear(self, columns: [Int]) {
 
   if doubt is some(problem) { fail problem }
 }
+
+fn Grid.settle_decimal_mark(self, columns: [Int]) -> DecimalMark {
+  @check_mark_is_clear(columns)
+  @decimal_mark(columns)
+}

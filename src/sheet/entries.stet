@@ -33,3 +33,34 @@ fn Grid.numbers_in(
 
   numbers
 }
+
+// The entries that can be walked or gathered, in the file's order. The lines of those that are left
+// out for a missing value go in `incomplete_lines`.
+fn Grid.read_entries(
+  self,
+  columns: Columns,
+  mark: DecimalMark,
+  choice: Choice,
+  edit incomplete_lines: List<Int>,
+) -> List<Entry> {
+  var entries = List<Entry>(), units = List.filled(columns.dogs.size, Unit {})
+  for index, record in @records {
+    numbers = @numbers_in(record, columns.dogs, mark, edit units)
+    date = if columns.date is some(column) { @date_in(record, column) } else { "row {index + 1}" }
+    entry = Entry { line: record.line, instant: instant_of(date), date, numbers }
+    if choice.needs_dates() and entry.filled() > 0 and written_days(entry.date) is none {
+      fail Problem.not_a_date(entry.line, entry.date)
+    }
+
+    if choice.gathering is not none {
+      if entry.filled() > 0 { entries.push(entry) }
+    } else if entry.filled() == columns.dogs.size {
+      entries.push(entry)
+    } else if entry.is_in(choice.span) {
+      incomplete_lines.push(entry.line)
+    }
+  }
+
+  if entries.size < 2 { fail choice.shortage() }
+  entries
+}

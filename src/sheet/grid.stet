@@ -58,17 +58,25 @@ fn is_data(cell: Str, mark: DecimalMark?) -> Bool {
     or instant_of(cell) is not none
 }
 
-fn read_grid(text: Str, choice: Choice) -> Grid {
-  source = choose_source(text, choice)
+fn read_grid(source: Source, choice: Choice) -> Grid {
   var grid = Grid(source, choice)
   is_unnamed = choice.columns.is_empty()
     and not grid.header.is_empty()
     and grid.header.all(cell => is_data(as_iso(cell, choice.order), choice.mark))
   if is_unnamed { fail Problem.no_names }
 
-  // A named reader refuses repeated names. It would refuse a short summary row too, so it stops
-  // here.
-  _ = csv.named_reader(source.text, source.separator)
-  grid.read_records(source)
+  {
+    // A named reader refuses repeated names. It would refuse a short summary row too, so it stops
+    // here.
+    _ = csv.named_reader(source.text, source.separator)
+    grid.read_records(source)
+  } catch error {
+    fail Problem.bad_csv(error)
+  }
+
   grid
+}
+
+fn Grid.check_two_rows(self) {
+  if @records.size < 2 { fail Problem.too_few_rows }
 }

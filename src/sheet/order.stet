@@ -40,3 +40,10 @@ fn sort_by_date(edit entries: List<Entry>, is_reversed_already: Bool) -> Doubt? 
   entries.sort_by(entry => entry.time())
   if is_backward { none } else { doubt }
 }
+
+// Returns its doubt, if the order is a guess.
+fn put_in_order(edit entries: List<Entry>, columns: Columns, choice: Choice) -> Doubt? {
+  if choice.is_newest_first { entries.reverse() }
+  if not choice.may_sort or columns.date is none { return none }
+  sort_by_date(edit entries, choice.is_newest_first)
+}

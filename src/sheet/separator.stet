@@ -35,9 +35,7 @@ fn Source.merits(self, choice: Choice) -> (Bool, Bool) {
   var grid = Grid(self, choice)
   fits = {
     grid.read_records(self)
-    named = choice.columns.filter_map(name => grid.find_column(name))
-    named_date = if choice.date is some(name) { grid.find_column(name) } else { none }
-    _ = grid.remove_summaries(named_date, named)
+    _ = grid.remove_summaries(choice)
     true
   } catch _ {
     false
@@ -49,7 +47,7 @@ fn Source.merits(self, choice: Choice) -> (Bool, Bool) {
 // Of two that give as many names, the earlier one is tried first.
 const separators: [csv.Separator; 4] = ['\t', ';', ',', '|']
 
-fn choose_source(text: Str, choice: Choice) -> Source {
+fn choose_separator(text: Str, choice: Choice) -> Source {
   var sources =
     separators.filter(separator => text.has(separator)).map(separator => Source(text, separator))
   sources.retain(source => source.names().size >= 3)

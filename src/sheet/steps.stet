@@ -39,17 +39,31 @@ fn check_fit(entries: [Entry], period: Period) {
   }
 }
 
-// Cuts the rows to the span, and then gathers them. Also returns the exponent of their unit.
-fn steps_of(take entries: List<Entry>, choice: Choice) -> (Steps, Int) {
-  file_exponent = common_exponent(entries)
-  entries.retain(entry => entry.is_in(choice.span))
-  gathering = choice.gathering else {
-    exponent = common_exponent(entries)
-    dates = entries.map(entry => copy entry.date)
-    return (Steps { dates, rows: entries.map(entry => entry.values(exponent)) }, exponent)
-  }
+fn step_for_each_entry(entries: [Entry]) -> (Steps, Int) {
+  exponent = common_exponent(entries)
+  dates = entries.map(entry => copy entry.date)
+  (Steps { dates, rows: entries.map(entry => entry.values(exponent)) }, exponent)
+}
 
+fn step_for_each_period(
+  entries: [Entry],
+  gathering: Gathering,
+  file_exponent: Int,
+) -> (Steps, Int) {
   check_fit(entries, gathering.period)
   exponent = file_exponent - gathering.measure.extra_places
   (gather(entries.map(entry => entry.row(exponent)), gathering), exponent)
+}
+
+// Also returns the exponent of their unit. Cells outside the span count towards a period's.
+fn steps_of(take entries: List<Entry>, choice: Choice) -> (Steps, Int) {
+  file_exponent = common_exponent(entries)
+  entries.retain(entry => entry.is_in(choice.span))
+  (steps, exponent) = match choice.gathering {
+    none => step_for_each_entry(entries)
+    some(gathering) => step_for_each_period(entries, gathering, file_exponent)
+  }
+
+  if steps.rows.size < 2 { fail choice.shortage() }
+  (steps, exponent)
 }

@@ -45,9 +45,10 @@ fn Grid.guess_summary_column(self, taken: [Int]) -> Int? {
 
 // Returns their lines, in order. What's left is read as if they had never been there, so it may
 // have its dates, and more summaries, in another column.
-fn Grid.remove_summaries(edit self, date_column: Int?, taken: [Int]) -> List<Int> {
+fn Grid.remove_summaries(edit self, choice: Choice) -> List<Int> {
+  named = @named_columns(choice)
   var lines = List<Int>()
-  while (date_column else @guess_summary_column(taken)) is some(column)
+  while (named.date else @guess_summary_column(named.dogs)) is some(column)
       and @names_summaries(column) {
     for record in @records {
       if names_a_summary(record.cells[column]) { lines.push(record.line) }
