@@ -59,6 +59,10 @@ fn Grid.holds_text(self, column: Int) -> Bool {
   @records.any(record => not is_missing(record.cells[column])) and not @holds_numbers(column)
 }
 
+fn Grid.has_numbers_for_three(self) -> Bool {
+  @free_columns([]).count(column => @holds_numbers(column)) >= 3
+}
+
 // A column with no name is usually a spreadsheet's row numbers.
 fn Grid.guess_value_columns(self, date_column: Int?) -> List<Int> {
   var columns = List<Int>()

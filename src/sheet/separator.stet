@@ -30,18 +30,22 @@ fn Source.width(self) -> Int {
   width
 }
 
-// Whether the separator fits, and whether it gives three columns of numbers.
-fn Source.merits(self, choice: Choice) -> (Bool, Bool) {
+// How well a separator does, from worst to best. It fits if it gives every row but the summaries as
+// many cells as there are names, and it has numbers if it gives three columns of them.
+type Merit = useless | has_numbers | fits | fits_and_has_numbers
+
+// The file isn't refused yet for anything else, such as a misnamed column, since that says nothing
+// about the separator.
+fn Source.merit(self, choice: Choice) -> Merit {
   var grid = Grid(self, choice)
-  fits = {
+  {
     grid.read_records(self)
     _ = grid.remove_summaries(choice)
-    true
   } catch _ {
-    false
+    return if grid.has_numbers_for_three() { :has_numbers } else { :useless }
   }
 
-  (fits, grid.free_columns([]).count(column => grid.holds_numbers(column)) >= 3)
+  if grid.has_numbers_for_three() { :fits_and_has_numbers } else { :fits }
 }
 
 // Of two that give as many names, the earlier one is tried first.
@@ -53,10 +57,10 @@ fn choose_separator(text: Str, choice: Choice) -> Source {
   sources.retain(source => source.names().size >= 3)
   if sources.size == 1 { return sources.remove(0) }
   sources.sort_by(source => -source.width())
-  if sources.find_where(source => source.merits(choice) == (true, true)) is some(at) {
+  if sources.find_where(source => source.merit(choice) == :fits_and_has_numbers) is some(at) {
     return sources.remove(at)
   }
 
   // The file is faulty, so what's left is to refuse it for the right fault.
-  sources.max_by(source => source.merits(choice)) else Source(text, csv.guess_separator(text))
+  sources.max_by(source => Int(source.merit(choice))) else Source(text, csv.guess_separator(text))
 }
