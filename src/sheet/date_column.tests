@@ -116,6 +116,6 @@ test "no column that would be guessed as the dates is ruled out beforehand" (
     numbers = answers.count(answer => answer == :number)
     expect grid.holds_numbers(column) == (2 * numbers > answers.count(answer => answer != :blank))
     months = [Answer.january, :february, :march].count(month => answers.has(month))
-    expect grid.holds_dates(column) == (2 * months > answers.size)
+    expect grid.most_rows_have_own_date(column) == (2 * months > answers.size)
   }
 }

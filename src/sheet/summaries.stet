@@ -36,7 +36,7 @@ fn Grid.guess_summary_column(self, taken: [Int]) -> Int? {
     dates = rest.guess_date_column(taken)
     is_dating = dates == column or (dates is none and @header[column].is_empty())
     if not is_dating or rest.records.is_empty() { continue }
-    if rest.holds_dates(column) { return column }
+    if rest.most_rows_have_own_date(column) { return column }
     runner_up = runner_up else column
   }
 
