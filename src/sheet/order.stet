@@ -1,49 +1,92 @@
 // Puts the entries in the order that they happened, as far as their dates show it.
 part of sheet
 
-fn Entry.time(self) -> Instant { @instant else panic("every date was read") }
+// How the entries stand, by their dates. An `at` is the first entry that shows it.
+type Arrangement =
+  | oldest_first
+  | newest_first
+  | newest_first_with_ties
+  | out_of_order(at: Int)
+  | partly_iso(at: Int)
+  | unknown
 
-// Whether the dates never fall. It's none unless they're all whole numbers.
-fn counts_up(entries: [Entry]) -> Bool? {
-  var previous: Integer? = none, has_fallen = false
+// What the dates are when they're taken as whole numbers, such as a count of steps.
+type Count = not_whole_numbers | never_falls | falls
+
+fn count_in(entries: [Entry]) -> Count {
+  var previous: Integer? = none, count = Count.never_falls
   for entry in entries {
-    count = try Integer.parse_decimal(entry.date)
-    if previous is some(earlier) and count.compare(earlier) < 0 { has_fallen = true }
-    previous = count
+    number = Integer.parse_decimal(entry.date) else return :not_whole_numbers
+    if previous is some(earlier) and number.compare(earlier) < 0 { count = :falls }
+    previous = number
   }
 
-  not has_fallen
+  count
 }
 
-// Keeps the rows' order, or reverses it, if the dates plainly call for that. Anything else is a
-// guess, since dates can repeat, or go back with the clocks, so then it returns its doubt.
-fn sort_by_date(edit entries: List<Entry>, is_reversed_already: Bool) -> Doubt? {
-  if entries.first_where(entry => entry.instant is none) is some(undated) {
-    // In a count of steps, those with four digits only look like years.
-    count_rises = counts_up(entries)
-    if count_rises is none and entries.any(entry => entry.instant is not none) {
-      return Doubt.unsorted(undated.line, undated.date)
-    }
+// Where some date isn't an ISO one, the user's word settles what the dates can't.
+fn arrangement_by_count(entries: [Entry], first_not_iso: Int, was_turned: Bool) -> Arrangement {
+  match count_in(entries) {
+    // Among whole numbers, those with four digits only look like years.
+    :not_whole_numbers if entries.any(entry => entry.instant is not none) =>
+      :partly_iso(first_not_iso)
+    :never_falls => :oldest_first
+    :not_whole_numbers | :falls => if was_turned { :oldest_first } else { :unknown }
+  }
+}
 
-    return if is_reversed_already or count_rises == true { none } else { Doubt.no_iso_dates }
+fn Entry.time(self) -> Instant { @instant else panic("every date was read") }
+
+// Dates can repeat, or go back with the clocks, so only distinct ones that always fall are plainly
+// newest first. What the user has turned round isn't turned back on a guess.
+fn arrangement_by_time(entries: [Entry], was_turned: Bool) -> Arrangement {
+  var first_fall: Int? = none, has_rise = false, has_tie = false
+  for at in 1..entries.size {
+    (above, time) = (entries[at - 1].time(), entries[at].time())
+    if time < above { first_fall = first_fall else at }
+    if time > above { has_rise = true }
+    if time == above { has_tie = true }
   }
 
-  steps = List.filled_by(entries.size - 1, at => at + 1)
-  is_backward = steps.all(at => entries[at].time() < entries[at - 1].time())
-  early = try steps.first_where(at => entries[at].time() < entries[at - 1].time())
-  if not is_reversed_already and steps.all(at => entries[at].time() <= entries[at - 1].time()) {
-    entries.reverse()
-    return if is_backward { none } else { Doubt.reversed }
+  match first_fall {
+    none => :oldest_first
+    some(at) if has_rise or (has_tie and was_turned) => :out_of_order(at)
+    some(_) => if has_tie { :newest_first_with_ties } else { :newest_first }
   }
+}
 
-  doubt = Doubt.sorted(entries[early].line, entries[early].date)
-  entries.sort_by(entry => entry.time())
-  if is_backward { none } else { doubt }
+// `was_turned` says that --newest-first has already turned the entries round.
+fn arrangement_of(entries: [Entry], was_turned: Bool) -> Arrangement {
+  match entries.find_where(entry => entry.instant is none) {
+    none => arrangement_by_time(entries, was_turned)
+    some(first_not_iso) => arrangement_by_count(entries, first_not_iso, was_turned)
+  }
+}
+
+fn Arrangement.doubt(self, entries: [Entry]) -> Doubt? {
+  match self {
+    :oldest_first | :newest_first => none
+    :newest_first_with_ties => Doubt.reversed
+    :out_of_order(at) => Doubt.sorted(entries[at].line, entries[at].date)
+    :partly_iso(at) => Doubt.unsorted(entries[at].line, entries[at].date)
+    :unknown => Doubt.no_iso_dates
+  }
+}
+
+fn Arrangement.mend(self, edit entries: List<Entry>) {
+  match self {
+    :oldest_first | :partly_iso(_) | :unknown => {}
+    :newest_first | :newest_first_with_ties => entries.reverse()
+    :out_of_order(_) => entries.sort_by(entry => entry.time())
+  }
 }
 
 // Returns its doubt, if the order is a guess.
 fn put_in_order(edit entries: List<Entry>, columns: Columns, choice: Choice) -> Doubt? {
   if choice.is_newest_first { entries.reverse() }
   if not choice.may_sort or columns.date is none { return none }
-  sort_by_date(edit entries, choice.is_newest_first)
+  arrangement = arrangement_of(entries, choice.is_newest_first)
+  doubt = arrangement.doubt(entries)
+  arrangement.mend(edit entries)
+  doubt
 }
