@@ -1,14 +1,13 @@
 // Reads each record's date and its three numbers.
 part of sheet
 
-data Entry { line: Int, date: Text, instant: Instant?, numbers: [Number?; 3] }
+// `days` is only read where a span, a period or a refusal may depend on it.
+data Entry { line: Int, date: Text, instant: Instant?, days: Days?, numbers: [Number?; 3] }
 
 fn Entry.is_in(self, span: Days?) -> Bool {
   limits = span else return true
-  written_days(@date) is some(days) and days.is_within(limits)
+  @days is some(days) and days.is_within(limits)
 }
-
-fn Entry.filled(self) -> Int { @numbers.count(number => number is not none) }
 
 // A missing value is none. `units` has one for each of `columns`.
 fn Grid.numbers_in(
@@ -46,15 +45,17 @@ fn Grid.read_entries(
   var entries = List<Entry>(), units = List.filled(columns.dogs.size, Unit {})
   for index, record in @records {
     numbers = @numbers_in(record, columns.dogs, mark, edit units)
-    date = if columns.date is some(column) { @date_in(record, column) } else { "row {index + 1}" }
-    entry = Entry { line: record.line, instant: instant_of(date), date, numbers }
-    if choice.needs_dates() and entry.filled() > 0 and written_days(entry.date) is none {
-      fail Problem.not_a_date(entry.line, entry.date)
-    }
+    filled = numbers.count(number => number is not none)
+    if filled == 0 and choice.gathering is not none { continue }
 
-    if choice.gathering is not none {
-      if entry.filled() > 0 { entries.push(entry) }
-    } else if entry.filled() == columns.dogs.size {
+    date = if columns.date is some(column) { @date_in(record, column) } else { "row {index + 1}" }
+    needs_date = choice.needs_dates() and filled > 0
+    days = if needs_date or choice.span is not none { written_days(date) } else { none }
+    if needs_date and days is none { fail Problem.not_a_date(record.line, date) }
+
+    // A period takes whichever cells are filled, but a row that's a step needs them all.
+    entry = Entry { line: record.line, instant: instant_of(date), days, date, numbers }
+    if choice.gathering is not none or filled == columns.dogs.size {
       entries.push(entry)
     } else if entry.is_in(choice.span) {
       incomplete_lines.push(entry.line)

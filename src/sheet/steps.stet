@@ -13,27 +13,20 @@ fn common_exponent(entries: [Entry]) -> Int {
   exponent
 }
 
+// Its numbers as counts of 10 ^ `exponent`.
+fn Entry.cells(self, exponent: Int) -> [Integer?; 3] {
+  arrays.map(@numbers, number => number?.in_units(exponent))
+}
+
 fn Entry.values(self, exponent: Int) -> Values {
-  [some(first), some(second), some(third)] = @numbers else panic("the row is whole")
-  Values {
-    first: first.in_units(exponent),
-    second: second.in_units(exponent),
-    third: third.in_units(exponent),
-  }
+  [some(first), some(second), some(third)] = @cells(exponent) else panic("the row is whole")
+  Values { first, second, third }
 }
 
-fn Entry.days(self) -> Days { written_days(@date) else panic("every date was read") }
-
-fn Entry.row(self, exponent: Int) -> Row {
-  [first, second, third] = @numbers
-  Row {
-    day: @days().first,
-    cells: [first?.in_units(exponent), second?.in_units(exponent), third?.in_units(exponent)],
-  }
-}
+fn Entry.known_days(self) -> Days { @days else panic("every date was read") }
 
 fn check_fit(entries: [Entry], period: Period) {
-  misfits = entries.filter(entry => not period.can_hold(entry.days()))
+  misfits = entries.filter(entry => not period.can_hold(entry.known_days()))
   if misfits.min_by(entry => entry.line) is some(first) {
     fail Problem.outlasts_period(first.line, first.date, period)
   }
@@ -52,7 +45,8 @@ fn step_for_each_period(
 ) -> (Steps, Int) {
   check_fit(entries, gathering.period)
   exponent = file_exponent - gathering.measure.extra_places
-  (gather(entries.map(entry => entry.row(exponent)), gathering), exponent)
+  rows = entries.map(entry => Row { day: entry.known_days().first, cells: entry.cells(exponent) })
+  (gather(rows, gathering), exponent)
 }
 
 // Also returns the exponent of their unit. Cells outside the span count towards a period's.
