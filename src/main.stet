@@ -73,6 +73,19 @@ Options is cli.Cli {
   out as "-o --out"
 }
 
+fn Options.choice(self) -> Choice {
+  Choice {
+    columns: @columns,
+    date: @date,
+    is_newest_first: @newest_first,
+    may_sort: not @no_sort,
+    mark: @decimal,
+    order: @date_order,
+    span: span_of(@from, @to),
+    gathering: @period.map(period => Gathering { period, measure: @measure else :mean }),
+  }
+}
+
 type Product = window | chronicle | sample
 
 type Failure { message: Text }
@@ -128,38 +141,10 @@ fn read_csv(options: Options) -> Text {
 }
 
 fn load_sheet(text: Str, options: Options) -> Sheet {
-  choice = Choice {
-    columns: options.columns,
-    date: options.date,
-    is_newest_first: options.newest_first,
-    may_sort: not options.no_sort,
-    mark: options.decimal,
-    order: options.date_order,
-    span: span_of(options.from, options.to),
-    gathering: options.period.map(period => Gathering {
-      period,
-      measure: options.measure else :mean,
-    }),
-  }
-
+  choice = options.choice()
   sheet = read_sheet(text, choice) catch problem { fail Failure { message: problem.message() } }
   if options.file is not none and choice.leaves_a_guess() { say(sheet.describe_columns()) }
-  if sheet.summary_lines.first() is some(line) {
-    count = sheet.summary_lines.size.with_noun("summary row", "summary rows")
-    say("left out {count}, starting at line {line}")
-  }
-
-  if sheet.incomplete_lines.first() is some(line) {
-    count = sheet.incomplete_lines.size.with_noun("row", "rows")
-    say("left out {count} with a missing value, starting at line {line}")
-  }
-
-  if sheet.incomplete_periods.first() is some(date) {
-    count = sheet.incomplete_periods.size.with_noun("period", "periods")
-    say("left out {count} with a missing value, starting at {date}")
-  }
-
-  if sheet.doubt is some(doubt) { say(doubt.message()) }
+  for warning in sheet.warnings() { say(warning) }
   sheet
 }
 

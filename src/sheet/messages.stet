@@ -51,7 +51,7 @@ pub type Doubt =
   | unsorted(line: Int, date: Text)
   | no_iso_dates
 
-pub fn Doubt.message(self) -> Text {
+fn Doubt.message(self) -> Text {
   match self {
     :reversed =>
       "the file was taken as newest first, equal dates included. If that's wrong, see --no-sort"
@@ -64,4 +64,26 @@ pub fn Doubt.message(self) -> Text {
 pub fn Sheet.describe_columns(self) -> Text {
   dating = if @dated_by is some(column) { "dated by {column}" } else { "in numbered rows" }
   "walking {@name(:first)}, {@name(:second)} and {@name(:third)}, {dating}"
+}
+
+// What was left out, and then any doubt about the order.
+pub fn Sheet.warnings(self) -> List<Text> {
+  var warnings = List<Text>()
+  if @summary_lines.first() is some(line) {
+    count = @summary_lines.size.with_noun("summary row", "summary rows")
+    warnings.push("left out {count}, starting at line {line}")
+  }
+
+  if @incomplete_lines.first() is some(line) {
+    count = @incomplete_lines.size.with_noun("row", "rows")
+    warnings.push("left out {count} with a missing value, starting at line {line}")
+  }
+
+  if @incomplete_periods.first() is some(date) {
+    count = @incomplete_periods.size.with_noun("period", "periods")
+    warnings.push("left out {count} with a missing value, starting at {date}")
+  }
+
+  if @doubt is some(doubt) { warnings.push(doubt.message()) }
+  warnings
 }
