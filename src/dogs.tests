@@ -1,5 +1,6 @@
 import big { Integer }
 import ./examples { rows_of, sheet_of }
+import ./scale { Scale }
 import ./sheet { Sheet }
 
 fn walk_to(finish: (Int, Int, Int)) -> Walk { Walk(sheet_of(rows_of([(1, 2, 3), finish]))) }
@@ -7,7 +8,7 @@ fn walk_to(finish: (Int, Int, Int)) -> Walk { Walk(sheet_of(rows_of([(1, 2, 3), 
 test "the dogs stand in their finishing order, with their last values" {
   walk = walk_to((70, 90, 50))
   var rng = random.new(0)
-  picture = draw_dogs(walk, Lancet(walk, 1800.0), edit rng).into_text()
+  picture = draw_dogs(walk, Lancet(walk, 1800.0, Scale(walk.sheet)), edit rng).into_text()
   places = ["Water", "50", "Gas", "70", "Power", "90"].map(
     word => picture.find_bytes(">{word}<") else panic("{word} is missing")
   )

@@ -8,7 +8,7 @@ import ./paint {
   trailing_jewel,
 }
 import ./panes { Pane, cut_panes }
-import ./scale { Scale, ScaleKind, Tick }
+import ./scale { Scale, Tick }
 import ./walk { Walk }
 
 const scale_left = 225.0
@@ -21,7 +21,7 @@ const run_out = 26.0
 
 // Its glass lies between `top` and `bottom`, with a bar that shows the scale beyond each.
 pub type Lancet {
-  pub readonly scale: Scale,
+  scale: Scale,
   course: Course,
   top: F64,
   pub readonly bottom: F64,
@@ -41,8 +41,7 @@ fn leash_thickness(course: Course, height: F64) -> F64 {
   (0.16 * scale_width * height / length).clamp(1.0, full_thickness)
 }
 
-pub fn Lancet.new(walk: Walk, top: F64, kind: ScaleKind = :linear) -> Lancet {
-  scale = Scale(walk.sheet, kind)
+pub fn Lancet.new(walk: Walk, top: F64, take scale: Scale) -> Lancet {
   course = Course(walk.sheet, scale)
   height = (38.0 * F64(course.steps())).clamp(1000.0, 2400.0)
   Lancet { scale, top, bottom: top + height, thickness: leash_thickness(course, height), course }

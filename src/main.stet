@@ -5,7 +5,7 @@ import ./calendar { DateOrder, Limit, Period, span_of }
 import ./gather { Gathering, Measure }
 import ./number { DecimalMark }
 import ./sample { sample_csv }
-import ./scale { ScaleKind, first_not_positive }
+import ./scale { Scale, ScaleKind }
 import ./sheet { Choice, Sheet, read_sheet }
 import ./walk { Walk, chronicle_ending, is_chronicle }
 import ./window { draw_window, is_window, window_ending }
@@ -149,12 +149,13 @@ fn load_sheet(text: Str, options: Options) -> Sheet {
 }
 
 fn make_window(walk: Walk, options: Options) -> Text {
-  if options.scale == :log and first_not_positive(walk.sheet) is some((row, dog)) {
+  scale = Scale(walk.sheet, options.scale)
+  if scale is :linear(_, some((row, dog))) {
     culprit = "{walk.sheet.dates[row]}: {walk.sheet.name(dog)}"
     say("{culprit} is zero or less, which a logarithmic scale can't show, so the scale is linear")
   }
 
-  draw_window(walk, options.title, options.seed, options.scale)
+  draw_window(walk, options.title, options.seed, scale)
 }
 
 fn run(options: Options) {

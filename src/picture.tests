@@ -2,7 +2,8 @@
 import html
 import ./braid { Dog, Values }
 import ./examples { sheet_of }
-import ./scale { ScaleKind }
+import ./scale { Scale, ScaleKind }
+import ./sheet { Sheet }
 import ./walk { Walk }
 import ./window { draw_window }
 
@@ -23,8 +24,12 @@ pub fn read_svg(svg: Str) -> Element {
   panic("the picture doesn't end")
 }
 
+pub fn svg_of(sheet: Sheet, kind: ScaleKind = :linear, title: Str = "Title") -> Text {
+  draw_window(Walk(sheet), title, seed: 0, Scale(sheet, kind))
+}
+
 pub fn window_of(rows: [Values], kind: ScaleKind = :linear) -> Element {
-  read_svg(draw_window(Walk(sheet_of(copy rows)), "Title", seed: 0, kind))
+  read_svg(svg_of(sheet_of(copy rows), kind))
 }
 
 pub fn Element.get(self, attribute: Str) -> Str { @tag.get(attribute) else "" }

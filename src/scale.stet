@@ -9,7 +9,10 @@ const max_intervals = 8
 const max_ticks = max_intervals + 1
 
 pub type ScaleKind = linear | log
-pub type Scale = linear(LinearScale) | log(LogScale)
+
+// A linear one has an obstacle if it stands in for a logarithmic one: the row and dog of the first
+// value that's zero or less.
+pub type Scale = linear(LinearScale, obstacle: (Int, Dog)?) | log(LogScale)
 
 // It runs from `low` in `intervals` steps, counting in the sheet's units.
 type LinearScale { low: Integer, step: Integer, intervals: Int, exponent: Int, divisor: Integer }
@@ -143,7 +146,7 @@ fn LogScale.ticks(self) -> List<Tick> {
 }
 
 // The row and dog of the first value that a logarithmic scale has no place for.
-pub fn first_not_positive(sheet: Sheet) -> (Int, Dog)? {
+fn first_not_positive(sheet: Sheet) -> (Int, Dog)? {
   claim (result is none) == every values in sheet.rows, dog: Dog { values.of(dog).value() > 0 }
 
   for row, values in sheet.rows {
@@ -158,21 +161,22 @@ pub fn Scale.new(sheet: Sheet, kind: ScaleKind = :linear) -> Scale {
   claim (result is :log(_))
     == (kind == :log and every values in sheet.rows, dog: Dog { values.of(dog).value() > 0 })
 
-  if kind == :log and first_not_positive(sheet) is none { return :log(LogScale(sheet)) }
-  :linear(LinearScale(sheet))
+  if kind == :linear { return :linear(LinearScale(sheet), none) }
+  obstacle = first_not_positive(sheet) else return :log(LogScale(sheet))
+  :linear(LinearScale(sheet), obstacle)
 }
 
 // From 0 at the low end to 1 at the high end.
 pub fn Scale.position(self, value: Integer) -> F64 {
   match self {
-    :linear(scale) => scale.position(value)
+    :linear(scale, _) => scale.position(value)
     :log(scale) => scale.position(value)
   }
 }
 
 pub fn Scale.ticks(self) -> List<Tick> {
   match self {
-    :linear(scale) => scale.ticks()
+    :linear(scale, _) => scale.ticks()
     :log(scale) => scale.ticks()
   }
 }

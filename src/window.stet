@@ -8,7 +8,7 @@ import ./paint {
   Lettering, centre, glass_left, glass_right, gold, jewel_gradients, lead, point, width,
 }
 import ./rose { draw_rose }
-import ./scale { Scale, ScaleKind }
+import ./scale { Scale }
 import ./walk { Walk }
 import ./walker { draw_walker, panel_height }
 
@@ -86,9 +86,9 @@ fn inscription(walk: Walk, scale: Scale, title: Str, top: F64) -> Html {
   ])
 }
 
-pub fn draw_window(walk: Walk, title: Str, seed: Int, kind: ScaleKind = :linear) -> Text {
+pub fn draw_window(walk: Walk, title: Str, seed: Int, scale: Scale) -> Text {
   var rng = random.new(seed)
-  lancet = Lancet(walk, lancet_top, kind)
+  lancet = Lancet(walk, lancet_top, scale)
   sill = lancet.bottom + bar_height + panel_height
   height = sill + 330.0 + key_height
   picture: Html = """
@@ -105,7 +105,7 @@ pub fn draw_window(walk: Walk, title: Str, seed: Int, kind: ScaleKind = :linear)
     {draw_rose(walk)}
     {lancet.dates(walk)}{lancet.lasting_marks(walk)}
     {draw_key(walk.sheet, sill + 310.0)}
-    {inscription(walk, lancet.scale, title, sill + 120.0)}
+    {inscription(walk, scale, title, sill + 120.0)}
     </svg>
 
     """

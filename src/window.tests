@@ -2,9 +2,10 @@
 import ./braid { Dog, Values }
 import ./examples { Race, sheet_of }
 import ./picture {
-  Element, Point, read_svg, colours_at, leading_colours, number_in, trailing_colours, window_of,
-  xs_at,
+  Element, Point, read_svg, colours_at, leading_colours, number_in, svg_of, trailing_colours,
+  window_of, xs_at,
 }
+import ./scale { ScaleKind }
 
 // A piece of a leash, with the ends of its curves from bottom to top.
 data Piece { dog: Dog, knots: List<(F64, F64)> }
@@ -73,7 +74,7 @@ test "every value can be read off the scale, from any leash" (
     )
   )
   rows = examples.rows_of(spread)
-  window = read_svg(draw_window(Walk(sheet_of(copy rows, exponent)), "Title", seed: 0))
+  window = read_svg(svg_of(sheet_of(copy rows, exponent)))
   ticks = ticks_on_both_bars(window)
   (left, low) = ticks[0]
   (right, high) = ticks[ticks.size - 1]
@@ -237,11 +238,7 @@ test "so it does when each dog takes every place, alone, level, and all at once"
 }
 
 test "a title can't add markup" {
-  svg = draw_window(
-    Walk(sheet_of(examples.rows_of([(1, 2, 3), (3, 2, 1)]))),
-    "<script>&\u{1}",
-    seed: 0,
-  )
+  svg = svg_of(sheet_of(examples.rows_of([(1, 2, 3), (3, 2, 1)])), title: "<script>&\u{1}")
   expect not svg.contains("<script") and not svg.contains("\u{1}")
   expect svg.contains("&lt;script&gt;&amp;")
 }
@@ -410,7 +407,7 @@ test "the inscription says so only if the scale is logarithmic" {
 test "its labels stay apart, even where they're long and the ends have no mark" {
   (low, high) = each((2, 5), (5, 200), (2, 500), (1, 100_000_000), (2, 5_000_000_000), (2, 5000))
   sheet = sheet_of(examples.rows_of([(low, low, low), (high, high, high)]), each(-8, -2, 0, 4))
-  window = read_svg(draw_window(Walk(sheet), "Title", seed: 0, :log))
+  window = read_svg(svg_of(sheet, :log))
   for bar in window.all_with("class", "scale") {
     labels = bar.children.filter(child => child.tag.name == "text")
 
