@@ -1,7 +1,9 @@
 // The key to the panes' colours, which is carved below the inscription.
 import markup
 import ./braid { Dog }
-import ./paint { Jewel, Lettering, glass_left, glass_right, lead, own_jewel, short, trailing_jewel }
+import ./paint {
+  Jewel, Lettering, glass_left, glass_right, lead, limestone, own_jewel, short, trailing_jewel,
+}
 import ./sheet { Sheet }
 
 const column_width = (glass_right - glass_left) / 3.0
@@ -9,7 +11,7 @@ const line_height = 36.0
 pub const key_height = 2.0 * line_height
 
 fn swatch(jewel: Jewel, meaning: Str, x: F64, y: F64) -> Html {
-  lettering = Lettering { size: 20.0, room: column_width - 64.0, colour: "#d9ccb0", anchor: :start }
+  lettering = Lettering { size: 20.0, room: column_width - 64.0, colour: limestone, anchor: :start }
   """
     <g class="swatch"><rect x="{short(x)}" y="{short(y - 13.0)}" width="40" height="26" fill="{jewel.fill()}" stroke="{lead}" stroke-width="3"/>
     {lettering.write(meaning, x + 52.0, y)}</g>

@@ -4,8 +4,8 @@ import ./braid { Dog, Values }
 import ./course { Course }
 import ./layers { Band, stack_leashes }
 import ./paint {
-  Lettering, glass_left, glass_right, gold, ink, lead, leash, own_jewel, point, short, strap,
-  trailing_jewel,
+  Lettering, glass_left, glass_right, gold, ink, lead, leash, limestone, own_jewel, point, short,
+  strap, trailing_jewel,
 }
 import ./panes { Pane, cut_panes }
 import ./scale { Scale, Tick }
@@ -188,7 +188,7 @@ fn Lancet.scale_bar(self, top: F64) -> Html {
 
 // Dates are carved on the left, as often as they fit.
 pub fn Lancet.dates(self, walk: Walk) -> Html {
-  lettering = Lettering { size: 19.0, room: 104.0, colour: "#d9ccb0", anchor: :end }
+  lettering = Lettering { size: 19.0, room: 104.0, colour: limestone, anchor: :end }
   stride = (80.0 / @row_height()).ceil().to_int() else panic("a row has a height")
   last = @course.steps()
   var carving: Html = ""
@@ -196,7 +196,9 @@ pub fn Lancet.dates(self, walk: Walk) -> Html {
     if row < last and (row % stride != 0 or last - row < stride.ceil_div(2)) { continue }
     y = @y_of(F64(row))
     carving.add(lettering.write(walk.sheet.dates[row], glass_left - 58.0, y))
-    carving.add("<path d='M{point(glass_left - 52.0, y)}h26' stroke='#d9ccb0' stroke-width='2'/>")
+    carving.add(
+      "<path d='M{point(glass_left - 52.0, y)}h26' stroke='{limestone}' stroke-width='2'/>"
+    )
   }
 
   carving

@@ -12,6 +12,7 @@ pub const lead = "#0c0a10"
 pub const gold = "#f2c65a"
 pub const parchment = "#f6e9c6"
 pub const ink = "#2a170c"
+pub const limestone = "#d9ccb0"  // For what's carved in the wall.
 
 pub table Jewel | light: Str | body: Str | deep: Str {
   ruby          | "#ff8f7c"  | "#e3163a" | "#6d0420"

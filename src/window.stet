@@ -5,7 +5,7 @@ import ./dogs { draw_dogs }
 import ./key { draw_key, key_height }
 import ./lancet { Lancet, bar_height }
 import ./paint {
-  Lettering, centre, glass_left, glass_right, gold, jewel_gradients, lead, point, width,
+  Lettering, centre, glass_left, glass_right, gold, jewel_gradients, lead, limestone, point, width,
 }
 import ./rose { draw_rose }
 import ./scale { Scale }
@@ -76,7 +76,7 @@ fn inscription(walk: Walk, scale: Scale, title: Str, top: F64) -> Html {
   small = Lettering { size: 20.0, room: 1100.0, colour: "#a99e8a" }
   Html.join([
     Lettering { size: 52.0, room: 1080.0, colour: gold }.write(title, centre, top),
-    Lettering { size: 26.0, room: 1080.0, colour: "#d9ccb0" }.write(span, centre, top + 58.0),
+    Lettering { size: 26.0, room: 1080.0, colour: limestone }.write(span, centre, top + 58.0),
     small.write(
       "Time climbs. Where leashes cross, the one that changed more is on top.",
       centre,
