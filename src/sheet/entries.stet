@@ -1,7 +1,8 @@
 // Reads each record's date and its three numbers.
 part of sheet
 
-// `days` is only read where a span, a period or a refusal may depend on it.
+// Parsing is slow, so `instant` is only read if the entries will be sorted, and `days` if a span, a
+// period or a refusal may depend on it.
 data Entry { line: Int, date: Text, instant: Instant?, days: Days?, numbers: [Number?; 3] }
 
 fn Entry.is_in(self, span: Days?) -> Bool {
@@ -43,6 +44,7 @@ fn Grid.read_entries(
   edit incomplete_lines: List<Int>,
 ) -> List<Entry> {
   var entries = List<Entry>(), units = List.filled(columns.dogs.size, Unit {})
+  entries.reserve(@records.size)
   for index, record in @records {
     numbers = @numbers_in(record, columns.dogs, mark, edit units)
     filled = numbers.count(number => number is not none)
@@ -52,9 +54,10 @@ fn Grid.read_entries(
     needs_date = choice.needs_dates() and filled > 0
     days = if needs_date or choice.span is not none { written_days(date) } else { none }
     if needs_date and days is none { fail Problem.not_a_date(record.line, date) }
+    instant = if choice.sorts_by(columns) { instant_of(date) } else { none }
 
     // A period takes whichever cells are filled, but a row that's a step needs them all.
-    entry = Entry { line: record.line, instant: instant_of(date), days, date, numbers }
+    entry = Entry { line: record.line, instant, days, date, numbers }
     if choice.gathering is not none or filled == columns.dogs.size {
       entries.push(entry)
     } else if entry.is_in(choice.span) {

@@ -81,10 +81,12 @@ fn Arrangement.mend(self, edit entries: List<Entry>) {
   }
 }
 
+fn Choice.sorts_by(self, columns: Columns) -> Bool { @may_sort and columns.date is not none }
+
 // Returns its doubt, if the order is a guess.
 fn put_in_order(edit entries: List<Entry>, columns: Columns, choice: Choice) -> Doubt? {
   if choice.is_newest_first { entries.reverse() }
-  if not choice.may_sort or columns.date is none { return none }
+  if not choice.sorts_by(columns) { return none }
   arrangement = arrangement_of(entries, choice.is_newest_first)
   doubt = arrangement.doubt(entries)
   arrangement.mend(edit entries)

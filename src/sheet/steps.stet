@@ -13,14 +13,19 @@ fn common_exponent(entries: [Entry]) -> Int {
   exponent
 }
 
-// Its numbers as counts of 10 ^ `exponent`.
-fn Entry.cells(self, exponent: Int) -> [Integer?; 3] {
-  arrays.map(@numbers, number => number?.in_units(exponent))
+// One of its numbers, as a count of 10 ^ `exponent`.
+fn Entry.cell(self, dog: Dog, exponent: Int) -> Integer? { @numbers[Int(dog)]?.in_units(exponent) }
+
+fn Entry.filled_cell(self, dog: Dog, exponent: Int) -> Integer {
+  @cell(dog, exponent) else panic("the row is whole")
 }
 
 fn Entry.values(self, exponent: Int) -> Values {
-  [some(first), some(second), some(third)] = @cells(exponent) else panic("the row is whole")
-  Values { first, second, third }
+  Values {
+    first: @filled_cell(:first, exponent),
+    second: @filled_cell(:second, exponent),
+    third: @filled_cell(:third, exponent),
+  }
 }
 
 fn Entry.known_days(self) -> Days { @days else panic("every date was read") }
@@ -32,30 +37,35 @@ fn check_fit(entries: [Entry], period: Period) {
   }
 }
 
-fn step_for_each_entry(entries: [Entry]) -> (Steps, Int) {
+fn step_for_each_entry(take entries: List<Entry>, span: Days?) -> (Steps, Int) {
+  if span is not none { entries.retain(entry => entry.is_in(span)) }
   exponent = common_exponent(entries)
   dates = entries.map(entry => copy entry.date)
   (Steps { dates, rows: entries.map(entry => entry.values(exponent)) }, exponent)
 }
 
 fn step_for_each_period(
-  entries: [Entry],
+  take entries: List<Entry>,
+  span: Days?,
   gathering: Gathering,
-  file_exponent: Int,
 ) -> (Steps, Int) {
+  // Cells outside the span count towards a mean's decimals.
+  exponent = common_exponent(entries) - gathering.measure.extra_places
+  entries.retain(entry => entry.is_in(span))
   check_fit(entries, gathering.period)
-  exponent = file_exponent - gathering.measure.extra_places
-  rows = entries.map(entry => Row { day: entry.known_days().first, cells: entry.cells(exponent) })
+  rows = entries.map(entry => Row {
+    day: entry.known_days().first,
+    cells: arrays.map([Dog.first, :second, :third], dog => entry.cell(dog, exponent)),
+  })
+
   (gather(rows, gathering), exponent)
 }
 
-// Also returns the exponent of their unit. Cells outside the span count towards a period's.
+// Also returns the exponent of their unit.
 fn steps_of(take entries: List<Entry>, choice: Choice) -> (Steps, Int) {
-  file_exponent = common_exponent(entries)
-  entries.retain(entry => entry.is_in(choice.span))
   (steps, exponent) = match choice.gathering {
-    none => step_for_each_entry(entries)
-    some(gathering) => step_for_each_period(entries, gathering, file_exponent)
+    none => step_for_each_entry(entries, choice.span)
+    some(gathering) => step_for_each_period(entries, choice.span, gathering)
   }
 
   if steps.rows.size < 2 { fail choice.shortage() }
