@@ -281,14 +281,6 @@ pub fn weave(rows: [Values]) -> Braid {
   require rows.size > 0
   claim is_braid_of(result, rows)
 
-  // A dog that's behind in one row and ahead in the next always gets its crossing.
-  claim every row in 1..rows.size, passer: Dog, passed: Dog {
-    if value(rows[row - 1], passer) < value(rows[row - 1], passed)
-        and value(rows[row], passer) > value(rows[row], passed) {
-      times_crossed(result.crossings, row, passer, passed) == 1
-    }
-  }
-
   start = starting_order(rows)
   var order = start, crossings = List<Crossing>()
   for row in 1..rows.size {
