@@ -45,6 +45,11 @@ pub fn Element.by_id(self, id: Str) -> Element {
   found
 }
 
+// The labels on each of a window's scale bars.
+pub fn Element.bar_labels(self) -> List<List<Element>> {
+  @all_with("class", "scale").map(bar => bar.children.filter(child => child.tag.name == "text"))
+}
+
 pub fn number_in(text: Str) -> F64 {
   text.replace("−", "-").replace(",", "").to_float() else panic("not a number: {text}")
 }
@@ -61,18 +66,32 @@ fn on_curve(controls: [Point], t: F64) -> Point {
   Point { x, y }
 }
 
-// A path of M, L and C commands as straight lines, which stray from its curves by under 3 units.
+// One M, L or C command of a path.
+data Command { is_curve: Bool, points: List<Point> }
+
+fn Element.commands(self) -> List<Command> {
+  @get("d")[1..].trim_suffix("Z").replace("L", ";").replace("C", ";C").split(';').map(command => {
+    numbers = command.trim_prefix("C").words().map(word => number_in(word))
+    points =
+      List.filled_by(numbers.size / 2, i => Point { x: numbers[2 * i], y: numbers[2 * i + 1] })
+    Command { is_curve: command.starts_with("C"), points }
+  })
+}
+
+// Where each of a path's commands ends.
+pub fn Element.knots(self) -> List<Point> {
+  @commands().map(command => command.points[command.points.size - 1])
+}
+
+// A path as straight lines, which stray from its curves by under 3 units.
 pub fn Element.points(self) -> List<Point> {
   var points = List<Point>()
-  for command in @get("d")[1..].trim_suffix("Z").replace("L", ";").replace("C", ";C").split(';') {
-    numbers = command.trim_prefix("C").words().map(word => number_in(word))
-    given =
-      List.filled_by(numbers.size / 2, i => Point { x: numbers[2 * i], y: numbers[2 * i + 1] })
-    if command.starts_with("C") {
-      controls = copy points.last_items(1) + given
+  for command in @commands() {
+    if command.is_curve {
+      controls = copy points.last_items(1) + command.points
       for step in 1..=16 { points.push(on_curve(controls, F64(step) / 16.0)) }
     } else {
-      points.extend(given)
+      points.extend(command.points)
     }
   }
 

@@ -8,49 +8,35 @@ import ./picture {
 import ./scale { ScaleKind }
 
 // A piece of a leash, with the ends of its curves from bottom to top.
-data Piece { dog: Dog, knots: List<(F64, F64)> }
+data Piece { dog: Dog, knots: List<Point> }
 
 // The pieces are in the order that they're painted.
 data Reading { pieces: List<Piece> }
 
-fn knots_of(path: Str) -> List<(F64, F64)> {
-  path[1..].replace("L", "C").split('C').map(command => {
-    numbers = command.words().map(word => number_in(word))
-    (numbers[numbers.size - 2], numbers[numbers.size - 1])
-  })
-}
-
 fn read_leashes(window: Element) -> Reading {
   pieces = window.by_id("braid").children.filter_map(child => {
-    Piece {
-      dog: try Dog.from_name(child.get("class")),
-      knots: knots_of(child.children[0].get("d")),
-    }
+    Piece { dog: try Dog.from_name(child.get("class")), knots: child.children[0].knots() }
   })
 
   Reading { pieces }
 }
 
-// Where each label on a scale bar is, and what it says.
-fn ticks_on(bar: Element) -> List<(F64, F64)> {
-  labels = bar.children.filter(child => child.tag.name == "text")
-  labels.map(label => (number_in(label.get("x")), number_in(label.text)))
-}
-
+// Where each label on the scale bars is, and what it says.
 fn ticks_on_both_bars(window: Element) -> List<(F64, F64)> {
-  [ticks, other_ticks] = window.all_with("class", "scale").map(bar => ticks_on(bar)) else {
-    panic("there's a bar at each end")
-  }
+  bars = window.bar_labels().map(labels => {
+    labels.map(label => (number_in(label.get("x")), number_in(label.text)))
+  })
 
+  [ticks, other_ticks] = bars else panic("there's a bar at each end")
   expect ticks == other_ticks
   ticks
 }
 
 // The heights of the rows, and where this leash is in each. A piece's first knot only joins it to
 // the piece before, and the very last knot is on the bar.
-fn Reading.rows_of(self, dog: Dog) -> List<(F64, F64)> {
+fn Reading.rows_of(self, dog: Dog) -> List<Point> {
   knots = @pieces.filter(piece => piece.dog == dog).flat_map(piece => {
-    copy piece.knots[if piece.knots[0].1 == @pieces[0].knots[0].1 { 1 } else { 2 }..]
+    copy piece.knots[if piece.knots[0].y == @pieces[0].knots[0].y { 1 } else { 2 }..]
   })
 
   copy knots[..knots.size - 1]
@@ -88,12 +74,12 @@ test "every value can be read off the scale, from any leash" (
   for dog in Dog.all {
     knots = reading.rows_of(dog)
     expect knots.size == rows.size
-    for row, (x, y) in knots {
+    for row, Point { x, y } in knots {
       value = rows[row].of(dog).to_float() else panic("the values are small")
       share = (value * 10.0.powi(exponent) - low) / (high - low)
       expect x.is_near(left + (right - left) * share, 0.006) and left <= x <= right
-      expect y == reading.rows_of(:first)[row].1
-      if row > 0 { expect y < knots[row - 1].1 }
+      expect y == reading.rows_of(:first)[row].y
+      if row > 0 { expect y < knots[row - 1].y }
     }
   }
 }
@@ -102,10 +88,10 @@ test "where two leashes swap sides, the one that moved further is painted later"
   reading = read_leashes(window_of(race.rows()))
   leashes = Dog.all.map(dog => reading.rows_of(dog))
   for row in 1..race.steps.size {
-    y = (leashes[0][row - 1].1 + leashes[0][row].1) / 2.0
+    y = (leashes[0][row - 1].y + leashes[0][row].y) / 2.0
     painted = reading.pieces
-      .filter(piece => piece.knots[0].1 > y > piece.knots[piece.knots.size - 1].1)
-      .map(piece => (leashes[Int(piece.dog)][row - 1].0, leashes[Int(piece.dog)][row].0))
+      .filter(piece => piece.knots[0].y > y > piece.knots[piece.knots.size - 1].y)
+      .map(piece => (leashes[Int(piece.dog)][row - 1].x, leashes[Int(piece.dog)][row].x))
     expect painted.size == 3
     for layer, (from, to) in painted {
       for (upper_from, upper_to) in painted[layer + 1..] {
@@ -123,12 +109,12 @@ test "so it is at every crossing, even one that passes by way of a tie" (race: R
 
 fn check_top_dogs(rows: [Values], kind: ScaleKind = :linear) {
   reading = read_leashes(window_of(rows, kind))
-  heights = reading.rows_of(:first).map(knot => knot.1)
+  heights = reading.rows_of(:first).map(knot => knot.y)
   for crossing in braid.weave(rows).crossings {
     event = crossing.event
     y = (heights[event.row - 1] + heights[event.row]) / 2.0
     pair = reading.pieces
-      .filter(piece => piece.knots[0].1 > y > piece.knots[piece.knots.size - 1].1)
+      .filter(piece => piece.knots[0].y > y > piece.knots[piece.knots.size - 1].y)
       .map(piece => piece.dog)
       .filter(dog => dog == event.passer or dog == event.passed)
     expect pair.size == 2 and (pair[1] == event.passer) == event.is_passer_on_top
@@ -146,7 +132,7 @@ fn carved_dates(window: Element, anchor: Str) -> List<(Int, F64)> {
 
 fn check_dates(rows: [Values], kind: ScaleKind = :linear) {
   window = window_of(rows, kind)
-  heights = read_leashes(window).rows_of(:first).map(knot => knot.1)
+  heights = read_leashes(window).rows_of(:first).map(knot => knot.y)
   left = carved_dates(window, "end")
   expect left[0].0 == 0 and left[left.size - 1].0 == rows.size - 1
   for (row, y) in left { expect y.is_near(heights[row], 0.02) }
@@ -351,7 +337,7 @@ test "on a logarithmic scale, 20 to 200 is as wide as 200 to 2,000" {
   ticks = ticks_on_both_bars(window)
   expect ticks.map(tick => tick.1) == [20.0, 50.0, 100.0, 200.0, 500.0, 1000.0, 2000.0]
   expect (ticks[0].0, ticks[3].0, ticks[6].0) == (225.0, 600.0, 975.0)
-  expect read_leashes(window).rows_of(:first)[0].0 == 600.0
+  expect read_leashes(window).rows_of(:first)[0].x == 600.0
 }
 
 fn place_by_ratio(ticks: [(F64, F64)], value: F64) -> F64 {
@@ -372,7 +358,7 @@ test "every value can be read off that scale too, from any leash" (race: Race) {
   for dog in Dog.all {
     knots = reading.rows_of(dog)
     expect knots.size == rows.size
-    for row, (x, _) in knots {
+    for row, Point { x, .. } in knots {
       value = rows[row].of(dog).to_float() else panic("the values are small")
       expect x.is_near(place_by_ratio(ticks, value), 0.02) and 225.0 <= x <= 975.0
     }
@@ -408,9 +394,7 @@ test "its labels stay apart, even where they're long and the ends have no mark" 
   (low, high) = each((2, 5), (5, 200), (2, 500), (1, 100_000_000), (2, 5_000_000_000), (2, 5000))
   sheet = sheet_of(examples.rows_of([(low, low, low), (high, high, high)]), each(-8, -2, 0, 4))
   window = read_svg(svg_of(sheet, :log))
-  for bar in window.all_with("class", "scale") {
-    labels = bar.children.filter(child => child.tag.name == "text")
-
+  for labels in window.bar_labels() {
     // This allows for a font that's a tenth wider than the drawing expects.
     spans = labels.map(label => {
       half = 0.32 * number_in(label.get("font-size")) * F64(label.text.size)

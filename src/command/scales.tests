@@ -24,8 +24,7 @@ const ledger = """
 const walking_rent = walking("Rent, Gas and Electricity", "Month")
 
 fn marks_in(window: Str) -> Text {
-  bar = read_svg(window).all_with("class", "scale")[0]
-  bar.children.filter(child => child.tag.name == "text").map(label => copy label.text).join(" ")
+  read_svg(window).bar_labels()[0].map(label => copy label.text).join(" ")
 }
 
 test "--scale chooses the scale, and --out replaces either window with the other" with scenarios {
