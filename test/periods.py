@@ -6,7 +6,8 @@ import subprocess
 import xml.etree.ElementTree as xml
 from datetime import date, timedelta
 from fractions import Fraction
-from itertools import permutations
+
+from crossings import crossings
 
 SVG = "{http://www.w3.org/2000/svg}"
 
@@ -34,18 +35,6 @@ def gather(rows, period, measure, first, last):
                 columns.setdefault(PERIODS[period](day), [[], [], []])[dog].append(Fraction(cell))
     steps = [(name, [*map(MEASURES[measure], cells)]) for name, cells in columns.items() if all(cells)]
     return steps, [name for name, cells in columns.items() if not all(cells)]
-
-
-def crossings(steps):
-    for dog, other in permutations(range(3), 2):
-        was_behind = False
-        for at, (name, values) in enumerate(steps):
-            if was_behind and values[dog] > values[other]:
-                strength = lambda d: (abs(values[d] - steps[at - 1][1][d]), -d)
-                way = "over" if strength(dog) > strength(other) else "under"
-                yield f"{name}: {'abc'[dog]} overtakes {'abc'[other]}, passing {way}"
-            if values[dog] != values[other]:
-                was_behind = values[dog] < values[other]
 
 
 def rounded(value, places):

@@ -5,7 +5,8 @@ import random
 import subprocess
 import xml.etree.ElementTree as xml
 from fractions import Fraction
-from itertools import permutations
+
+from crossings import crossings
 
 SVG = "{http://www.w3.org/2000/svg}"
 
@@ -27,24 +28,11 @@ def check_window(svg):
     return [title.text for title in root.find(f".//{SVG}g[@id='knot']").iter(f"{SVG}title")]
 
 
-# The crossings, worked out from the spec's words.
-def expected_crossings(rows):
-    for dog, other in permutations(range(3), 2):
-        was_behind = False
-        for at, row in enumerate(rows):
-            if was_behind and row[dog] > row[other]:
-                strength = lambda d: (abs(row[d] - rows[at - 1][d]), -d)
-                way = "over" if strength(dog) > strength(other) else "under"
-                yield f"row {at + 1}: {'abc'[dog]} overtakes {'abc'[other]}, passing {way}"
-            if row[dog] != row[other]:
-                was_behind = row[dog] < row[other]
-
-
 def check_data(rows):
     csv = "a,b,c\n" + "".join(",".join(row) + "\n" for row in rows)
     lines = run("-", "--show", "chronicle", csv=csv).splitlines()[:-1]
-    exact = [[Fraction(cell) for cell in row] for row in rows]
-    assert sorted(line[2:] for line in lines) == sorted(expected_crossings(exact))
+    steps = [(f"row {at + 1}", [Fraction(cell) for cell in row]) for at, row in enumerate(rows)]
+    assert sorted(line[2:] for line in lines) == sorted(crossings(steps))
     in_rose = check_window(run("-", csv=csv))
     assert sorted(in_rose) == sorted(line[2:] for line in lines if line.startswith("*"))
 
