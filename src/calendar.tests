@@ -110,7 +110,7 @@ test "a period's number rises just when its name changes" (number: DayNumber) {
   check_periods_from(Date.from_day_number(number))
 }
 
-test "so it does at both ends of the calendar" {
+test "a period's number rises just when its name changes, in the years 0 and 9999" {
   check_periods_from(Date { year: each(0, 9999), month: 1, day: 1 })
 }
 

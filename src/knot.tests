@@ -147,7 +147,7 @@ test "every braid of eight crossings keeps its tangle and its dogs, and loses al
   }
 }
 
-test "so do longer ones" {
+test "random braids of 9 to 18 crossings keep their tangle and their dogs, and lose all their slack" {
   set_time_limit(120s)
   var rng = random.new(1)
   for _ in 0..6000 {

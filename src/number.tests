@@ -14,7 +14,7 @@ test "plain numbers are read exactly" {
     and reading("2e+9") == "2e9"
 }
 
-test "so are amounts from a spreadsheet" {
+test "amounts from a spreadsheet are read exactly" {
   expect reading("$1,234.50") == "1,234.5"
   expect reading(each("-£3", "£-3", "(£3.00)", "−3", "-3 €", "-3%")) == "−3"
   expect reading("1.234,5 €", :comma) == "1,234.5"

@@ -145,14 +145,14 @@ test "a petal has the date and the top dog's colour of the crossing beside it" (
   _ = check_petals(race.rows())
 }
 
-test "so it does where plain petals stop, and where there are too few for the dates" {
+test "petals match their crossings where plain petals stop, and where there are too few for the dates" {
   crossings = each(1, 10, 20, 21, 22, 94, 95, 96, 97, 143, 191, 400)
   twisting = [(0, 5, 99), (9, 5, 99), (9, 20, 99), (0, 19, 99)]
   rows = List.filled_by(2 * crossings, row => twisting[row % 4])
   expect check_petals(rows_of(rows)) == crossings
 }
 
-test "so it does in a crowded rose of all three dogs" {
+test "petals match their crossings in a crowded rose of all three dogs" {
   var rng = random.new(1)
   rows = List.filled_by(600, _ => (rng.below(100), rng.below(100), rng.below(100)))
   expect check_petals(rows_of(rows)) > 150

@@ -18,7 +18,7 @@ test "ticks are round numbers" {
   expect labels([(5, 5, 5), (5, 5, 5)]) == "4 5 6"
 }
 
-test "so they are for fractions, even equal ones" {
+test "ticks are round numbers for fractions, even equal ones" {
   expect labels([(100, 200, 400), (100, 200, 500)], -2, divisor: 3)
     == "0.2 0.4 0.6 0.8 1 1.2 1.4 1.6 1.8"
   expect labels([(100, 100, 100), (100, 100, 100)], -2, divisor: 3) == "0.32 0.33 0.34"
@@ -28,7 +28,11 @@ test "each value is where the labels say" (one: (Int, Int, Int), other: (Int, In
   check_positions(sheet_of(rows_of([one, other])))
 }
 
-test "so is each fraction, unrounded" (one: (Int, Int, Int), other: (Int, Int, Int), parts: u16) {
+test "each fraction is where the labels say, unrounded" (
+  one: (Int, Int, Int),
+  other: (Int, Int, Int),
+  parts: u16,
+) {
   check_positions(Sheet {
     ..sheet_of(rows_of([one, other])),
     divisor: Integer.from_int(Int(parts) + 1),
@@ -68,25 +72,25 @@ test "a logarithmic scale marks each round number between the nearest ones outsi
   expect log_labels(4, 30, exponent: -3) == "0.002 0.005 0.01 0.02 0.05"
 }
 
-test "it takes in one more on each side, only if its ends would be the same" {
+test "a logarithmic scale takes in one more round number on each side, only if its ends would be the same" {
   expect log_labels(50, 50) == "20 50 100"
   expect log_labels(30, 30) == "20 50"
   expect log_labels(50, 51) == "50 100"
 }
 
-test "its marks may be finer than the values are written" {
+test "a logarithmic scale's marks may be finer than the values are written" {
   expect log_labels(1, 1) == "0.5 1 2"
   expect log_labels(1, 2, divisor: 300) == "0.002 0.005 0.01"
 }
 
-test "with more than nine round numbers, it marks evenly spaced powers of ten" {
+test "with more than nine round numbers, a logarithmic scale marks evenly spaced powers of ten" {
   expect log_labels(1, 1000) == "1 10 100 1,000"
   expect log_labels(2, 2000) == "10 100 1,000"
   expect log_labels(1, 100_000_000, exponent: -4) == "0.0001 0.001 0.01 0.1 1 10 100 1,000 10,000"
   expect log_labels(1, 1_000_000_000, exponent: -3) == "0.01 1 100 10,000 1,000,000"
 }
 
-test "it gives way to the linear one if any value is zero or less" {
+test "a logarithmic scale gives way to the linear one if any value is zero or less" {
   triples = [(5, 60, 700), (5, each(0, -1), 700)]
   expect labels(triples, kind: :log) == labels(triples)
 }
@@ -104,7 +108,7 @@ fn logarithm_of(label: Str) -> F64 {
     + ((exponent else "0").to_float() else panic("an exponent is a number"))
 }
 
-test "on it, equal distances are equal ratios, for marks and values of any size" (
+test "on a logarithmic scale, equal distances are equal ratios, for marks and values of any size" (
   values: [Positive; 3],
   places: Zeros,
   parts: u16,

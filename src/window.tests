@@ -103,7 +103,9 @@ test "where two leashes swap sides, the one that moved further is painted later"
   }
 }
 
-test "so it is at every crossing, even one that passes by way of a tie" (race: Race) {
+test "the top dog is painted later at every crossing, even one that passes by way of a tie" (
+  race: Race,
+) {
   check_top_dogs(race.rows())
 }
 
@@ -160,7 +162,7 @@ test "dates are carved at their rows, and diamonds at the crossings that last" (
   check_dates(race.rows())
 }
 
-test "so they are where there's no room for every date" {
+test "dates and diamonds are carved at their rows where there's no room for every date" {
   var rng = random.new(1)
   check_dates(
     examples.rows_of(List.filled_by(300, _ => (rng.below(9), rng.below(9), rng.below(9))))
@@ -204,7 +206,7 @@ test "each pane has the colour of the dog that leads, or is last, there" (race: 
   check_panes(race.rows())
 }
 
-test "so it does when each dog takes every place, alone, level, and all at once" {
+test "panes have the right colours when each dog takes every place, alone, level, and all at once" {
   check_panes(examples.rows_of([
     (0, 4, 9),
     (4, 0, 9),
@@ -317,7 +319,7 @@ test "the rose as it's drawn has the tangle of the braid as it's drawn" (race: R
   check_tangle(race.rows())
 }
 
-test "so it does in a crowded rose" {
+test "a crowded rose as it's drawn has the tangle of the braid as it's drawn" {
   var rng = random.new(1)
   check_tangle(
     examples.rows_of(List.filled_by(300, _ => (rng.below(9), rng.below(9), rng.below(9))))
@@ -346,7 +348,7 @@ fn place_by_ratio(ticks: [(F64, F64)], value: F64) -> F64 {
   left + (right - left) * (value / low).ln() / (high / low).ln()
 }
 
-test "every value can be read off that scale too, from any leash" (race: Race) {
+test "every value can be read off a logarithmic scale, from any leash" (race: Race) {
   rows = race.positive_rows()
   window = window_of(rows, :log)
   ticks = ticks_on_both_bars(window)
@@ -365,7 +367,9 @@ test "every value can be read off that scale too, from any leash" (race: Race) {
   }
 }
 
-test "on it, the same dogs are on top, and the dates, panes and tangle are right" (race: Race) {
+test "on a logarithmic scale, the same dogs are on top, and the dates, panes and tangle are right" (
+  race: Race,
+) {
   rows = race.positive_rows()
   check_top_dogs(rows, :log)
   check_dates(rows, :log)
@@ -383,14 +387,14 @@ fn inscribed(triples: [(Int, Int, Int)], kind: ScaleKind) -> List<Text> {
   lines.filter(line => line.contains(" · "))
 }
 
-test "the inscription says so only if the scale is logarithmic" {
+test "the inscription names the scale only if it's logarithmic" {
   expect inscribed(rent, :log)
     == ["Gas · Power · Water, from day 0 to day 4, on a logarithmic scale"]
   expect inscribed(rent, :linear) == ["Gas · Power · Water, from day 0 to day 4"]
   expect inscribed([(1, 2, 3), (1, 0, 3)], :log) == ["Gas · Power · Water, from day 0 to day 1"]
 }
 
-test "its labels stay apart, even where they're long and the ends have no mark" {
+test "a logarithmic scale's labels stay apart, even where they're long and the ends have no mark" {
   (low, high) = each((2, 5), (5, 200), (2, 500), (1, 100_000_000), (2, 5_000_000_000), (2, 5000))
   sheet = sheet_of(examples.rows_of([(low, low, low), (high, high, high)]), each(-8, -2, 0, 4))
   window = read_svg(svg_of(sheet, :log))

@@ -25,7 +25,7 @@ def log10(value):
     return math.log10(value.numerator) - math.log10(value.denominator)
 
 
-# The round numbers on the scale, worked out from the ticket's words.
+# The round numbers on the scale, worked out from README.md's words.
 def rounds_on_scale(values):
     least, most = min(values), max(values)
     powers = range(math.floor(log10(least)) - 2, math.ceil(log10(most)) + 2)

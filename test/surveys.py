@@ -41,8 +41,8 @@ def ratings(count=QUESTIONS, rows=ROWS):
 
 
 random.seed(1)
-check("the ticket's survey", respondents() + scores() + ratings())
-check("the largest in the ticket", respondents(20_000) + scores(20_000) + ratings(250, 20_000))
+check("a survey of 200 ratings", respondents() + scores() + ratings())
+check("20,000 rows of 250 ratings", respondents(20_000) + scores(20_000) + ratings(250, 20_000))
 check("as wide as a spreadsheet", respondents(50) + scores(50) + ratings(16_380, 50))
 
 # Each way in which the dates are found, with each kind of column between them and the ratings.
