@@ -11,7 +11,6 @@ part sheet/order
 part sheet/steps
 part sheet/messages
 
-import arrays
 import big { Integer }
 import csv
 import unicode

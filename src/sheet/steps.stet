@@ -55,7 +55,11 @@ fn step_for_each_period(
   check_fit(entries, gathering.period)
   rows = entries.map(entry => Row {
     day: entry.known_days().first,
-    cells: arrays.map([Dog.first, :second, :third], dog => entry.cell(dog, exponent)),
+    cells: [
+      entry.cell(:first, exponent),
+      entry.cell(:second, exponent),
+      entry.cell(:third, exponent),
+    ],
   })
 
   (gather(rows, gathering), exponent)
